@@ -1,0 +1,61 @@
+const header = "name,start,target,heat_per_degree\n"
+
+test "a flow that starts above its target is hot, and one that starts below it is cold" {
+  expect parse_plant("{header}Exhaust,320.5,120,2.25\nAir,-5,90,0.0001\n") == Plant {
+    hot: [Flow { name: "Exhaust", low: 120, high: 320.5, rate: 2.25 }],
+    cold: [Flow { name: "Air", low: -5, high: 90, rate: 0.0001 }],
+  }
+}
+
+test "a spreadsheet's export is read" {
+  text = "\u{feff}Target, Name ,Notes,START,heat_per_degree\r\n"
+    + "120,\"Kiln, east\",,320, 2\r\n,,,,\r\n\r\n90,Air,new,10,1\r\n"
+  expect parse_plant(text) == Plant {
+    hot: [Flow { name: "Kiln, east", low: 120, high: 320, rate: 2 }],
+    cold: [Flow { name: "Air", low: 10, high: 90, rate: 1 }],
+  }
+}
+
+test "a bad row is refused by its line, and nothing is rounded" {
+  (row, problem) = each(
+    ("x,hot,10,1", Problem.bad_start),
+    ("x,,10,1", Problem.bad_start),
+    ("x,20.001,10,1", Problem.bad_start),
+    ("x,1000000.01,10,1", Problem.bad_start),
+    ("x,20,-273.16,1", Problem.bad_target),
+    ("x,20,10,0", Problem.bad_rate),
+    ("x,20,10,-1", Problem.bad_rate),
+    ("x,20,10,1.00001", Problem.bad_rate),
+    ("x,20,10,nan", Problem.bad_rate),
+    ("x,20,20.00,1", Problem.no_change),
+    ("x,1000000,-273.15,900000000000000", Problem.too_much_heat),
+  )
+  expect parse_plant("{header}a,1,2,1\n{row}\n") fails InvalidFlows { line: 3, problem }
+}
+
+test "the limit on heat is on the total" {
+  half = "500000000000"
+  expect parse_plant("{header}a,1,0,{half}\nb,0,1,{half}\n").hot.size == 1
+  expect parse_plant("{header}a,1,0,{half}\nb,0,1,{half}.0001\n") fails InvalidFlows {
+    line: 3,
+    problem: :too_much_heat,
+  }
+}
+
+test "a plant needs its columns, and a flow of each kind" {
+  (text, problem) = each(
+    ("", Problem.missing_column),
+    ("a,20,10,1\nb,10,20,1\n", Problem.missing_column),
+    ("name,start,target,heat_per_degree\n", Problem.no_hot_flow),
+    ("name,start,target,heat_per_degree\na,10,20,1\n", Problem.no_hot_flow),
+    ("name,start,target,heat_per_degree\na,20,10,1\n", Problem.no_cold_flow),
+  )
+  expect parse_plant(text) fails InvalidFlows { line: none, problem }
+}
+
+test "a decimal comma is refused, and isn't taken for another column" {
+  expect parse_plant("{header}a,20,10,1,5\n") fails csv.ParseError {
+    line: 2,
+    kind: :wrong_cell_count,
+  }
+}

@@ -1,0 +1,26 @@
+// The quantities that the program works in. They're exact decimals, and the places of a Heat are
+// those of a Rate times a Degrees, so no step ever rounds.
+
+pub type Degrees = Decimal(2)  // °C
+pub type Rate = Decimal(4)     // kW per °C
+pub type Heat = Decimal(6)     // kW
+
+// The upper limits are far beyond any plant. They keep the arithmetic within 64 bits.
+pub type Temperature = Degrees where -273.15 <= it <= 1_000_000
+pub type Gap = Degrees where 0 <= it <= 1_000_000, "has to be from 0 to 1,000,000"
+pub const max_total_heat: Heat = 1_000_000_000_000
+
+pub fn heat_over(rate: Rate, span: Degrees) -> Heat { Heat.units(rate.units * span.units) }
+
+// Writes a number in full, as in 1,234.5, so that the printed figures add up exactly too.
+pub fn figure<D: Decimal>(number: D) -> Text {
+  number.text().without_trailing_zeros().with_commas()
+}
+
+pub fn celsius(degrees: Degrees) -> Text { "{figure(degrees)} °C" }
+pub fn kilowatts(heat: Heat) -> Text { "{figure(heat)} kW" }
+
+expect kilowatts(heat_over(2.5, 1000)) == "2,500 kW"
+expect kilowatts(heat_over(0.0001, 0.01)) == "0.000001 kW"
+expect celsius(-1.50) == "-1.5 °C"
+expect celsius(0) == "0 °C"
