@@ -1,0 +1,43 @@
+part of curve
+
+// How much the heat per degree rises on passing `t`.
+spec fn rate_change(flows: [Flow], t: Int) -> Int {
+  flows.sum(flow => {
+    if flow.low.units == t {
+      flow.rate.units
+    } else if flow.high.units == t {
+      -flow.rate.units
+    } else {
+      0
+    }
+  })
+}
+
+pub spec fn has_no_end_between(flows: [Flow], a: Int, b: Int) -> Bool {
+  every flow in flows {
+    not (a < flow.low.units < b) and not (a < flow.high.units < b)
+  }
+}
+
+// A curve is straight where no flow begins or ends.
+pub proof fn is_straight(flows: [Flow], a: Int, b: Int) {
+  require a <= b, has_no_end_between(flows, a, b)
+  claim heat_below(flows, b) == heat_below(flows, a) + rate_above(flows, a) * (b - a)
+
+  if flows.size > 0 { is_straight(flows[..flows.size - 1], a, b) }
+}
+
+proof fn rate_steps(flows: [Flow], a: Int, b: Int) {
+  require a < b, has_no_end_between(flows, a, b)
+  claim rate_above(flows, b) == rate_above(flows, a) + rate_change(flows, b)
+}
+
+pub proof fn below_every_flow(flows: [Flow], t: Int) {
+  require every flow in flows { t <= flow.low.units }
+  claim heat_below(flows, t) == 0 and rate_above(flows, t) == rate_change(flows, t)
+}
+
+pub proof fn above_every_flow(flows: [Flow], t: Int) {
+  require every flow in flows { flow.high.units <= t }
+  claim heat_below(flows, t) == total_heat(flows)
+}
