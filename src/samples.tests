@@ -20,3 +20,8 @@ pub fn flows_of(small: [SmallFlow]) -> List<Flow> {
 pub fn heat_in_degree(small: [SmallFlow], degree: Int) -> Int {
   small.filter(each => each.low <= degree < each.low + each.span).sum(each => Int(each.rate))
 }
+
+// The four-flow problem from Kemp's "Pinch Analysis and Process Integration".
+pub fn textbook_plant() -> Plant {
+  Plant { hot: [flow(60, 170, 3), flow(30, 150, 1.5)], cold: [flow(20, 135, 2), flow(80, 140, 4)] }
+}

@@ -41,3 +41,12 @@ pub proof fn above_every_flow(flows: [Flow], t: Int) {
   require every flow in flows { flow.high.units <= t }
   claim heat_below(flows, t) == total_heat(flows)
 }
+
+pub proof fn is_within_total(flows: [Flow], t: Int) {
+  claim 0 <= heat_below(flows, t) <= total_heat(flows)
+}
+
+pub proof fn never_falls(flows: [Flow], a: Int, b: Int) {
+  require a <= b
+  claim heat_below(flows, a) <= heat_below(flows, b)
+}

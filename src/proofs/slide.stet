@@ -1,0 +1,81 @@
+part of slide
+
+// Between two neighboring bends, the surplus is a straight line. So it's below the higher of its
+// ends, unless they're level.
+pub proof fn between_bends(
+  hot: [Flow],
+  cold: [Flow],
+  gap: Gap,
+  temperatures: [Degrees],
+  at: Int,
+  t: Int,
+) {
+  require are_bends(temperatures, hot, cold, gap), 0 < at < temperatures.size
+  require temperatures[at - 1].units < t < temperatures[at].units
+
+  spec before = surplus(hot, cold, gap, temperatures[at - 1].units)
+  spec after = surplus(hot, cold, gap, temperatures[at].units)
+  claim if before == after {
+    surplus(hot, cold, gap, t) == after
+  } else {
+    surplus(hot, cold, gap, t) < max(before, after)
+  }
+
+  a = temperatures[at - 1].units
+  b = temperatures[at].units
+  curve.is_straight(hot, a + gap.units, b + gap.units)
+  curve.is_straight(hot, a + gap.units, t + gap.units)
+  curve.is_straight(cold, a, b)
+  curve.is_straight(cold, a, t)
+  slope = curve.rate_above(hot, a + gap.units) - curve.rate_above(cold, a)
+  prove after == before + slope * (b - a)
+  prove surplus(hot, cold, gap, t) == before + slope * (t - a)
+}
+
+proof fn peaks_at_a_bend(
+  hot: [Flow],
+  cold: [Flow],
+  gap: Gap,
+  temperatures: [Degrees],
+  peak: Int,
+  t: Int,
+) {
+  require are_bends(temperatures, hot, cold, gap)
+  require every bend in temperatures { surplus(hot, cold, gap, bend.units) <= peak }
+  claim surplus(hot, cold, gap, t) <= peak
+
+  if temperatures.find_where(bend => bend.units >= t) is some(at) {
+    if at == 0 {
+      first = temperatures[0].units
+      curve.below_every_flow(hot, t + gap.units)
+      curve.below_every_flow(cold, t)
+      curve.below_every_flow(hot, first + gap.units)
+      curve.below_every_flow(cold, first)
+    } else if temperatures[at].units != t {
+      between_bends(hot, cold, gap, temperatures, at, t)
+    }
+  } else {
+    last = temperatures[temperatures.size - 1].units
+    curve.above_every_flow(hot, t + gap.units)
+    curve.above_every_flow(cold, t)
+    curve.above_every_flow(hot, last + gap.units)
+    curve.above_every_flow(cold, last)
+  }
+}
+
+// Far below every flow the surplus is 0, and far above it's the difference of the totals.
+proof fn limits_of_cooling(hot: [Flow], cold: [Flow], gap: Gap, cooling: Heat, worst: Int) {
+  require keeps_gap(hot, cold, gap, cooling), surplus(hot, cold, gap, worst) == cooling.units
+  claim max(0, total_heat(hot) - total_heat(cold)) <= cooling.units <= total_heat(hot)
+
+  bottom: Degrees = -2_000_000
+  top: Degrees = 2_000_000
+  curve.below_every_flow(hot, bottom.units + gap.units)
+  curve.below_every_flow(cold, bottom.units)
+  curve.above_every_flow(hot, top.units + gap.units)
+  curve.above_every_flow(cold, top.units)
+  prove surplus(hot, cold, gap, bottom.units) <= cooling.units
+  prove surplus(hot, cold, gap, top.units) <= cooling.units
+  curve.is_within_total(hot, worst + gap.units)
+  curve.is_within_total(cold, worst)
+}
