@@ -35,6 +35,11 @@ pub type Curve { pub readonly flows: List<Flow>, pub readonly corners: List<Corn
     (any corner in @corners { corner.temperature == flow.low })
       and (any corner in @corners { corner.temperature == flow.high })
   }
+  claim every corner in @corners {
+    any flow in @flows {
+      corner.temperature == flow.low or corner.temperature == flow.high
+    }
+  }
   claim every corner in @corners { is_on_curve(corner, @flows) }
 
 pub spec fn is_on_curve(corner: Corner, flows: [Flow]) -> Bool {
@@ -91,6 +96,10 @@ pub fn Curve.new(flows: [Flow]) -> Curve {
 // How much the total heat per degree rises at each temperature where a flow begins or ends.
 fn rate_changes(flows: [Flow]) -> Map<Temperature, Rate> {
   claim every flow in flows { result.has(flow.low) and result.has(flow.high) }
+  claim every t, _ in result {
+    any flow in flows { t == flow.low or t == flow.high }
+  }
+
   claim every t: Temperature { (result.get(t) else 0).units == rate_change(flows, t.units) }
 
   var changes = Map<Temperature, Rate>()
@@ -111,8 +120,19 @@ fn Corner.heat_at(self, temperature: Degrees) -> Heat {
   @heat + heat_over(@rate, temperature - @temperature)
 }
 
-pub fn Curve.lowest(self) -> Temperature { @corners[0].temperature }
-pub fn Curve.highest(self) -> Temperature { @corners[@corners.size - 1].temperature }
+pub fn Curve.lowest(self) -> Temperature {
+  claim every flow in @flows { result <= flow.low }
+  claim any flow in @flows { result == flow.low }
+
+  @corners[0].temperature
+}
+
+pub fn Curve.highest(self) -> Temperature {
+  claim every flow in @flows { result >= flow.high }
+  claim any flow in @flows { result == flow.high }
+
+  @corners[@corners.size - 1].temperature
+}
 
 pub fn Curve.total(self) -> Heat {
   claim result.units == total_heat(@flows)

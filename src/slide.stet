@@ -63,6 +63,8 @@ pub fn surplus_at(hot: Curve, cold: Curve, gap: Gap, t: Degrees) -> Heat {
 // the gap. The surplus is a straight line between them, so it can only peak at one of them.
 pub fn bends(hot: Curve, cold: Curve, gap: Gap) -> List<Degrees> {
   claim are_bends(result, hot.flows, cold.flows, gap)
+  claim result.has(hot.lowest() - gap) and result.has(hot.highest() - gap)
+  claim result.has(cold.lowest()) and result.has(cold.highest())
 
   var temperatures: List<Degrees> = hot.corners.map(corner => corner.temperature - gap)
   for corner in cold.corners { temperatures.push(corner.temperature) }
