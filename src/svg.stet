@@ -1,0 +1,56 @@
+// The few SVG shapes that the chart is made of. Their looks come from the classes in style.html.
+import markup
+import unicode
+
+// Positions are in pixels, from the top left.
+pub data Point { x: F64, y: F64 }
+pub data Rect { left: F64, top: F64, width: F64, height: F64 }
+
+pub fn point(x: F64, y: F64) -> Point { Point { x, y } }
+
+pub fn Rect.right(self) -> F64 { @left + @width }
+pub fn Rect.bottom(self) -> F64 { @top + @height }
+
+pub type Anchor = start | middle | end
+
+pub fn text(class: Str, at: Point, words: Str, anchor: Anchor = :start) -> Html {
+  "<text class='{class}' x='{pixels(at.x)}' y='{pixels(at.y)}' text-anchor='{anchor}'>{words}</text>\n"
+}
+
+// Text that reads upward, centered on `at`.
+pub fn upright_text(class: Str, at: Point, words: Str) -> Html {
+  "<text class='{class}' transform='translate({pixels(at.x)} {pixels(at.y)}) rotate(-90)' text-anchor='middle'>{words}</text>\n"
+}
+
+// An estimate, since the viewer chooses the font. Digits are 0.56 em wide in most sans-serifs.
+pub fn text_width(words: Str, font_size: F64) -> F64 {
+  F64(unicode.display_width(words)) * font_size * 0.56
+}
+
+pub fn line(class: Str, points: [Point]) -> Html {
+  "<polyline class='{class}' points='{point_list(points)}'/>\n"
+}
+
+pub fn polygon(class: Str, points: [Point]) -> Html {
+  "<polygon class='{class}' points='{point_list(points)}'/>\n"
+}
+
+pub fn rect(class: Str, area: Rect) -> Html {
+  "<rect class='{class}' x='{pixels(area.left)}' y='{pixels(area.top)}' width='{pixels(area.width)}' height='{pixels(area.height)}'/>\n"
+}
+
+pub fn dot(class: Str, at: Point, radius: F64) -> Html {
+  "<circle class='{class}' cx='{pixels(at.x)}' cy='{pixels(at.y)}' r='{pixels(radius)}'/>\n"
+}
+
+fn point_list(points: [Point]) -> Text {
+  points.map(at => "{pixels(at.x)},{pixels(at.y)}").join(" ")
+}
+
+fn pixels(length: F64) -> F64 { length.round_to(2) }
+
+expect line("a", [point(1, 2.5), point(1.0 / 3, 4)]).text()
+  == "<polyline class='a' points='1,2.5 0.33,4'/>\n"
+
+expect text("a", point(1, 2), "<R&D>", :end).text()
+  == "<text class='a' x='1' y='2' text-anchor='end'>&lt;R&amp;D&gt;</text>\n"
