@@ -3,21 +3,24 @@ import cli
 import csv
 import io
 import system
+import ./chart
 import ./flows { parse_plant }
 import ./report
 import ./study { Study }
 import ./units { Gap }
 
-// Shows how much of a plant's waste heat could be reused. FILE, or else standard input, is CSV with
-// the columns name, start, target (both in °C) and heat_per_degree (in kW per °C).
+// Charts how much of a plant's waste heat could be reused. FILE, or else standard input, is CSV
+// with the columns name, start, target (both in °C) and heat_per_degree (in kW per °C).
 data Options {
   file: cli.File?,
-  gap: Gap = 10,   // the smallest temperature gap to allow, in °C
-  out: cli.File?,  // save to this file instead of printing
+  gap: Gap = 10,                        // the smallest temperature gap to allow, in °C
+  out: cli.File?,                       // save to this file instead of printing
+  title: Text = "Waste heat matching",  // the chart's heading
+  report: Bool,                         // give the figures as text, in place of the SVG chart
 }
 
 Options is cli.Cli {
-  file as "FILE", gap as "-g --gap DEGREES", out as "-o --out FILE"
+  file as "FILE", gap as "-g --gap DEGREES", out as "-o --out FILE", title as "--title TEXT"
 }
 
 table Stage     | exit_code: u8 {
@@ -41,7 +44,8 @@ fn run(options: Options) {
     fail Failure { stage: :invalid_flows, message }
   }
 
-  output = report.report(Study(plant, options.gap))
+  study = Study(plant, options.gap)
+  output = if options.report { report.report(study) } else { chart.chart(study, options.title) }
   io.save_or_print(options.out?.path(), add => add(output)) catch e {
     fail Failure { stage: :writing, message: "{e}" }
   }

@@ -33,16 +33,26 @@ fn refusal(exit_code: u8, message: Str) -> CommandResult {
 test "the flows come from a file or standard input, and the report is printed or saved"
     with scenarios {
   with_tool(() => {
-    expect run_command("in.csv") == CommandResult { stdout: textbook_report }
-    expect run_command("", input: textbook) == CommandResult { stdout: textbook_report }
-    expect run_command("in.csv -o out") == CommandResult {}
+    expect run_command("in.csv --report") == CommandResult { stdout: textbook_report }
+    expect run_command("--report", input: textbook) == CommandResult { stdout: textbook_report }
+    expect run_command("in.csv --report -o out") == CommandResult {}
     expect read_file("out") == textbook_report
+  })
+}
+
+test "without --report, the output is the chart" with scenarios {
+  with_tool(() => {
+    picture = run_command("in.csv --title Brickworks").stdout
+    expect picture.starts_with("<svg ") and picture.ends_with("</svg>\n")
+    expect picture.contains("<title>Brickworks</title>") and picture.contains(">450 kW<")
+    expect run_command("in.csv --title Brickworks -o out.svg") == CommandResult {}
+    expect read_file("out.svg") == picture
   })
 }
 
 test "the gap is chosen by --gap" with scenarios {
   with_tool(() => {
-    expect run_command("in.csv --gap 20.5").stdout.contains("Outside heating:  67.25 kW")
+    expect run_command("in.csv --report --gap 20.5").stdout.contains("Outside heating:  67.25 kW")
     for gap in ["-1", "0.001", "wide", "1000000.01"] {
       result = run_command("in.csv --gap {gap}")
       expect result.exit_code == 2 and result.stdout == "" and result.stderr.contains("--gap")

@@ -20,7 +20,7 @@ expect_text() {
 
 printf 'name,start,target,heat_per_degree\nExhaust,200,50,2\nAir,100,190,3\n' > flows.csv
 
-expect_exit 0 "$PROGRAM" flows.csv
+expect_exit 0 "$PROGRAM" flows.csv --report
 expect_text out 'Heat recovered:   180 kW'
 
 expect_exit 2 "$PROGRAM" missing

@@ -1,0 +1,91 @@
+// These tests read the shapes back from the SVG, and measure them.
+import ./flows { Flow, Plant }
+import ./samples { SmallFlows, Step, flow, flows_of, textbook_plant }
+import ./svg { Point }
+import ./units { Degrees, Gap, Heat }
+
+fn small_study(hot: SmallFlows, cold: SmallFlows, gap: Step) -> Study {
+  Study(Plant { hot: flows_of(hot), cold: flows_of(cold) }, Degrees(gap))
+}
+
+fn elements(picture: Str, class: Str) -> List<Text> {
+  picture.lines().filter(line => line.contains("class='{class}'")).map(line => Text(line))
+}
+
+fn attribute(element: Str, name: Str) -> Text {
+  (_, some(rest)) = element.cut_text(" {name}='") else panic("the element has that attribute")
+  rest.cut('\'').0
+}
+
+fn number(text: Str) -> F64 { text.to_float() else panic("that's a number") }
+
+// The points of each line or polygon of a class.
+fn shapes(picture: Str, class: Str) -> List<List<Point>> {
+  elements(picture, class).map(element => attribute(element, "points").words().map(pair => {
+    (x, some(y)) = pair.cut(',') else panic("a point has two numbers")
+    point(number(x), number(y))
+  }))
+}
+
+// The height of some lines at `x`, or none if they don't get there.
+fn y_at(lines: [List<Point>], x: F64) -> F64? {
+  for line in lines {
+    for at in 1..line.size {
+      (a, b) = (line[at - 1], line[at])
+      if min(a.x, b.x) < x <= max(a.x, b.x) { return a.y + (b.y - a.y) * (x - a.x) / (b.x - a.x) }
+    }
+  }
+
+  none
+}
+
+// Positions are rounded to 0.01 px, and a steep line magnifies that.
+const tolerance = 0.5
+
+test "the textbook's amounts are in the picture" {
+  picture = chart(Study(textbook_plant(), 10), "Works")
+  expect elements(picture, "heading cooling")[0].contains(">60 kW<")
+  expect elements(picture, "heading recovered")[0].contains(">450 kW<")
+  expect elements(picture, "heading heating")[0].contains(">20 kW<")
+}
+
+test "as drawn, the curves keep the gap, and the shading is just what's between them" (
+  hot: SmallFlows,
+  cold: SmallFlows,
+  gap: Step,
+) {
+  study = small_study(hot, cold, gap)
+  picture = chart(study, "")
+  plot = curves_plot(study, curves_area)
+  (hot_lines, cold_lines) = (shapes(picture, "curve hot"), shapes(picture, "curve cold"))
+  shading = shapes(picture, "shading")
+
+  // Every corner is at a whole kW, so this looks halfway between them.
+  var overlap: Heat = 0
+  for kilowatt in 0..plot.x_axis.high.to_int(:down) {
+    x = plot.x(Heat(kilowatt) + 0.5)
+    (some(hot_y), some(cold_y)) = (y_at(hot_lines, x), y_at(cold_lines, x)) else {
+      expect y_at(shading, x) is none
+      continue
+    }
+
+    overlap += 1
+    expect cold_y - hot_y >= plot.y(0) - plot.y(Degrees(gap)) - tolerance
+    expect y_at(shading, x) is some(top) and (top - hot_y).abs() < tolerance
+    expect y_at([shading[0].reversed()], x) is some(bottom) and (bottom - cold_y).abs() < tolerance
+  }
+
+  expect overlap == study.balance.recovered
+}
+
+test "a range with no flow is dotted" {
+  plant = Plant { hot: [flow(20, 60, 2), flow(160, 200, 1)], cold: [flow(30, 180, 1)] }
+  picture = chart(Study(plant, 10), "")
+  expect shapes(picture, "curve hot").size == 2 and shapes(picture, "skipped cold").size == 0
+  expect shapes(picture, "skipped hot") is [[a, b]] and a.x == b.x and a.y > b.y
+}
+
+test "a title can't add markup" {
+  picture = chart(Study(textbook_plant(), 10), "</title><script>\u{1}&")
+  expect not picture.contains("<script") and not picture.contains("\u{1}")
+}

@@ -1,0 +1,24 @@
+<style>
+  text { font: 13px Helvetica, Arial, "Liberation Sans", sans-serif; fill: #22272e }
+  polyline { fill: none; stroke-linecap: round; stroke-linejoin: round }
+
+  .paper { fill: #fffdf9 }
+  .title { font-size: 26px; font-weight: bold }
+  .summary { font-size: 16px }
+  .heading { font-size: 15px; font-weight: bold }
+  .note { fill: #59616b }
+  .tick { font-size: 12px; fill: #59616b }
+  .grid { stroke: #22272e; stroke-opacity: 0.08 }
+  .axis { stroke: #8a929b }
+
+  polyline.hot { stroke: #d03b23 }
+  polyline.cold { stroke: #1f66b5 }
+  .curve { stroke-width: 3 }
+  .skipped { stroke-width: 1.5; stroke-dasharray: 1 5 }
+
+  .recovered { fill: #1c8552 }
+  .heating { fill: #b86e00 }
+  .cooling { fill: #6b6fa8 }
+  .zone { opacity: 0.07 }
+  .shading { fill: #3cb878; opacity: 0.36 }
+</style>
