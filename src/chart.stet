@@ -1,7 +1,9 @@
 // Lays out the whole picture.
 import markup
 import unicode
-import ./curves_panel { curves_plot, draw_curves }
+import ./curves_panel { curves_plot, draw_backdrop, draw_curves }
+import ./pinch_marks { draw_pinch_bands, draw_pinches }
+import ./report { pinch_lines }
 import ./study { Study }
 import ./svg { Rect, point }
 import ./units { celsius, kilowatts }
@@ -10,17 +12,32 @@ const style: Html = embed "style.html"
 
 const width = 1200.0
 const margin = 48.0
-pub const curves_area = Rect { left: 120, top: 170, width: 750, height: 440 }
+pub const curves_area = Rect { left: 120, top: 190, width: 750, height: 440 }
 
 pub fn chart(study: Study, title: Str) -> Text {
   summary = "{kilowatts(study.balance.recovered)} of heat can be reused with a gap of at least {celsius(study.gap)}."
   var body = svg.text("title", point(margin, 56), unicode.truncate(title, 70))
   body.add(svg.text("summary", point(margin, 86), summary))
+  pinch_list = pinch_lines(study)
+  pinch_summary: Text = if pinch_list is [only] {
+    only
+  } else {
+    "{pinch_list.size} pinch points tie. They're listed below."
+  }
+
+  body.add(svg.text("summary", point(margin, 109), pinch_summary))
 
   plot = curves_plot(study, curves_area)
+  body.add(draw_backdrop(study, plot))
+  body.add(draw_pinch_bands(study, plot))
   body.add(draw_curves(study, plot))
+  body.add(draw_pinches(study, plot))
 
-  height = curves_area.bottom() + 80
+  var height = curves_area.bottom() + 80
+  if pinch_list.size > 1 {
+    height = add_list(edit body, "Tied pinch points", pinch_list, height)
+  }
+
   paper = svg.rect("paper", Rect { left: 0, top: 0, width, height })
   document: Html = """
     <svg xmlns="http://www.w3.org/2000/svg" width="{width}" height="{height}" viewBox="0 0 {width} {height}">
@@ -30,4 +47,16 @@ pub fn chart(study: Study, title: Str) -> Text {
 
     """
   document.xml()
+}
+
+// Lists the lines in two columns, from `top` down, and returns where the list ends.
+fn add_list(edit body: Html, heading: Str, lines: [Text], top: F64) -> F64 {
+  body.add(svg.text("heading", point(margin, top + 10), heading))
+  rows = lines.size.ceil_div(2)
+  for at, line in lines {
+    place = point(margin + F64(at / rows) * (width / 2 - margin), top + 34 + F64(at % rows) * 20)
+    body.add(svg.text("listed", place, line))
+  }
+
+  top + 50 + F64(rows) * 20
 }

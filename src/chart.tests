@@ -78,6 +78,55 @@ test "as drawn, the curves keep the gap, and the shading is just what's between 
   expect overlap == study.balance.recovered
 }
 
+test "each pinch is marked at its ends, on both curves, and is named" (
+  hot: SmallFlows,
+  cold: SmallFlows,
+  gap: Step,
+) {
+  study = small_study(hot, cold, gap)
+  picture = chart(study, "")
+  plot = curves_plot(study, curves_area)
+  var ends = study.pinches.flat_map(pinch => List.filled(1, pinch.low) + [pinch.high])
+  ends.dedup()
+
+  bars = shapes(picture, "pinch")
+  expect bars.size == ends.size
+  for at, t in ends {
+    // The place is worked out from the hot curve, where the drawing uses the cold one.
+    heat = study.hot.heat_at(t + study.gap)
+    expect is_near(bars[at][0], plot.at(heat, t))
+      and is_near(bars[at][1], plot.at(heat, t + study.gap))
+  }
+
+  expect elements(picture, "pinch-band").size
+    == study.pinches.count(pinch => pinch.low < pinch.high)
+  expect elements(picture, "pinch-name").is_empty() == study.pinches.is_empty()
+  expect pinch_lines(study).all(line => picture.contains(">{line.replace("'", "&#39;")}<"))
+}
+
+fn is_near(a: Point, b: Point) -> Bool { (a.x - b.x).abs() < 0.01 and (a.y - b.y).abs() < 0.01 }
+
+test "a crowd of tied pinches is all marked and listed, and no label hides another" {
+  var cold = List<Flow>()
+  for n in 0..60 {
+    cold.push(flow(Degrees(10 * n), Degrees(10 * n + 5), 3))
+    cold.push(flow(Degrees(10 * n + 5), Degrees(10 * n + 10), 1))
+  }
+
+  picture = chart(Study(Plant { hot: [flow(10, 610, 2)], cold }, 10), "")
+  expect elements(picture, "pinch").size == 61 and elements(picture, "listed").size == 61
+
+  boxes = elements(picture, "label").map(element => Rect {
+    left: number(attribute(element, "x")),
+    top: number(attribute(element, "y")),
+    width: number(attribute(element, "width")),
+    height: number(attribute(element, "height")),
+  })
+
+  expect boxes.size > 5
+  for at, box in boxes { expect not boxes[..at].any(other => other.overlaps(box)) }
+}
+
 test "a range with no flow is dotted" {
   plant = Plant { hot: [flow(20, 60, 2), flow(160, 200, 1)], cold: [flow(30, 180, 1)] }
   picture = chart(Study(plant, 10), "")

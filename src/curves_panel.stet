@@ -23,7 +23,8 @@ pub fn curves_plot(study: Study, area: Rect) -> CurvesPlot {
   }
 }
 
-pub fn draw_curves(study: Study, plot: CurvesPlot) -> Html {
+// Draws all that goes behind the curves.
+pub fn draw_backdrop(study: Study, plot: CurvesPlot) -> Html {
   cooling = study.balance.cooling
   var out = zones(study, plot)
   out.add(plot.frame())
@@ -33,8 +34,12 @@ pub fn draw_curves(study: Study, plot: CurvesPlot) -> Html {
     out.add(svg.polygon("shading", above + below.reversed()))
   }
 
-  out.add(curve_lines(plot, study.hot, 0, "hot"))
-  out.add(curve_lines(plot, study.cold, cooling, "cold"))
+  out
+}
+
+pub fn draw_curves(study: Study, plot: CurvesPlot) -> Html {
+  var out = curve_lines(plot, study.hot, 0, "hot")
+  out.add(curve_lines(plot, study.cold, study.balance.cooling, "cold"))
   out
 }
 

@@ -13,6 +13,8 @@
 
   polyline.hot { stroke: #d03b23 }
   polyline.cold { stroke: #1f66b5 }
+  text.hot { fill: #d03b23 }
+  text.cold { fill: #1f66b5 }
   .curve { stroke-width: 3 }
   .skipped { stroke-width: 1.5; stroke-dasharray: 1 5 }
 
@@ -21,4 +23,11 @@
   .cooling { fill: #6b6fa8 }
   .zone { opacity: 0.07 }
   .shading { fill: #3cb878; opacity: 0.36 }
+
+  .pinch { stroke: #22272e; stroke-width: 2.5 }
+  .pinch-dot { fill: #ffd84d; stroke: #22272e; stroke-width: 1.5 }
+  .pinch-band { fill: #ffd84d; opacity: 0.6 }
+  .pinch-name { font-weight: bold }
+  .leader { stroke: #59616b }
+  .label { fill: #fff; fill-opacity: 0.9; stroke: #8a929b }
 </style>

@@ -11,6 +11,20 @@ pub fn point(x: F64, y: F64) -> Point { Point { x, y } }
 pub fn Rect.right(self) -> F64 { @left + @width }
 pub fn Rect.bottom(self) -> F64 { @top + @height }
 
+pub fn Rect.contains(self, other: Rect) -> Bool {
+  @left <= other.left
+    and other.right() <= @right()
+    and @top <= other.top
+    and other.bottom() <= @bottom()
+}
+
+pub fn Rect.overlaps(self, other: Rect) -> Bool {
+  @left < other.right()
+    and other.left < @right()
+    and @top < other.bottom()
+    and other.top < @bottom()
+}
+
 pub type Anchor = start | middle | end
 
 pub fn text(class: Str, at: Point, words: Str, anchor: Anchor = :start) -> Html {
