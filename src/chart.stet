@@ -4,6 +4,7 @@ import unicode
 import ./curves_panel { curves_plot, draw_backdrop, draw_curves }
 import ./pinch_marks { draw_pinch_bands, draw_pinches }
 import ./report { pinch_lines }
+import ./savings_panel { draw_savings }
 import ./study { Study }
 import ./svg { Rect, point }
 import ./units { celsius, kilowatts }
@@ -13,6 +14,7 @@ const style: Html = embed "style.html"
 const width = 1200.0
 const margin = 48.0
 pub const curves_area = Rect { left: 120, top: 190, width: 750, height: 440 }
+const savings_area = Rect { ..curves_area, top: curves_area.bottom() + 130, height: 190 }
 
 pub fn chart(study: Study, title: Str) -> Text {
   summary = "{kilowatts(study.balance.recovered)} of heat can be reused with a gap of at least {celsius(study.gap)}."
@@ -33,7 +35,12 @@ pub fn chart(study: Study, title: Str) -> Text {
   body.add(draw_curves(study, plot))
   body.add(draw_pinches(study, plot))
 
-  var height = curves_area.bottom() + 80
+  body.add(
+    svg.text("heading", point(margin, savings_area.top - 44), "How the savings change with the gap")
+  )
+  body.add(draw_savings(study, savings_area))
+
+  var height = savings_area.bottom() + 80
   if pinch_list.size > 1 {
     height = add_list(edit body, "Tied pinch points", pinch_list, height)
   }

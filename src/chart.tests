@@ -127,6 +127,26 @@ test "a crowd of tied pinches is all marked and listed, and no label hides anoth
   for at, box in boxes { expect not boxes[..at].any(other => other.overlaps(box)) }
 }
 
+test "the savings never rise with the gap, and the chosen gap is marked on their line" (
+  hot: SmallFlows,
+  cold: SmallFlows,
+  gap: Step,
+) {
+  study = small_study(hot, cold, gap)
+  picture = chart(study, "")
+  [line] = shapes(picture, "savings") else panic("there's one line")
+  for at in 1..line.size {
+    expect line[at].x >= line[at - 1].x and line[at].y >= line[at - 1].y
+  }
+
+  expect line[0].x == savings_area.left
+  expect line[line.size - 1] == point(savings_area.right(), savings_area.bottom())
+
+  [dot] = elements(picture, "chosen-dot") else panic("there's one dot")
+  expect line.has(point(number(attribute(dot, "cx")), number(attribute(dot, "cy"))))
+  expect picture.contains(">{kilowatts(study.balance.recovered)} at {gap} °C<")
+}
+
 test "a range with no flow is dotted" {
   plant = Plant { hot: [flow(20, 60, 2), flow(160, 200, 1)], cold: [flow(30, 180, 1)] }
   picture = chart(Study(plant, 10), "")

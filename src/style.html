@@ -30,4 +30,9 @@
   .pinch-name { font-weight: bold }
   .leader { stroke: #59616b }
   .label { fill: #fff; fill-opacity: 0.9; stroke: #8a929b }
+
+  .savings { stroke: #1c8552; stroke-width: 2.5 }
+  .savings-area { fill: #3cb878; opacity: 0.2 }
+  .chosen { stroke: #22272e; stroke-dasharray: 3 4 }
+  .chosen-dot { fill: #1c8552; stroke: #fff; stroke-width: 1.5 }
 </style>

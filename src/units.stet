@@ -7,7 +7,8 @@ pub type Heat = Decimal(6)     // kW
 
 // The upper limits are far beyond any plant. They keep the arithmetic within 64 bits.
 pub type Temperature = Degrees where -273.15 <= it <= 1_000_000
-pub type Gap = Degrees where 0 <= it <= 1_000_000, "has to be from 0 to 1,000,000"
+pub const max_gap: Degrees = 1_000_000
+pub type Gap = Degrees where 0 <= it <= max_gap, "has to be from 0 to 1,000,000"
 pub const max_total_heat: Heat = 1_000_000_000_000
 
 pub fn heat_over(rate: Rate, span: Degrees) -> Heat { Heat.units(rate.units * span.units) }
