@@ -5,6 +5,7 @@ import ./curves_panel { curves_plot, draw_backdrop, draw_curves }
 import ./pinch_marks { draw_pinch_bands, draw_pinches }
 import ./report { pinch_lines }
 import ./savings_panel { draw_savings }
+import ./side_panels { draw_balances, draw_flows }
 import ./study { Study }
 import ./svg { Rect, point }
 import ./units { celsius, kilowatts }
@@ -13,7 +14,7 @@ const style: Html = embed "style.html"
 
 const width = 1200.0
 const margin = 48.0
-pub const curves_area = Rect { left: 120, top: 190, width: 750, height: 440 }
+const curves_area = Rect { left: 120, top: 190, width: 750, height: 440 }
 const savings_area = Rect { ..curves_area, top: curves_area.bottom() + 130, height: 190 }
 
 pub fn chart(study: Study, title: Str) -> Text {
@@ -34,11 +35,15 @@ pub fn chart(study: Study, title: Str) -> Text {
   body.add(draw_pinch_bands(study, plot))
   body.add(draw_curves(study, plot))
   body.add(draw_pinches(study, plot))
+  body.add(draw_flows(study, plot, beside(curves_area)))
 
   body.add(
     svg.text("heading", point(margin, savings_area.top - 44), "How the savings change with the gap")
   )
   body.add(draw_savings(study, savings_area))
+  balances_area = beside(savings_area)
+  body.add(svg.text("heading", point(balances_area.left, balances_area.top - 44), "Heat balance"))
+  body.add(draw_balances(study, balances_area))
 
   var height = savings_area.bottom() + 80
   if pinch_list.size > 1 {
@@ -54,6 +59,12 @@ pub fn chart(study: Study, title: Str) -> Text {
 
     """
   document.xml()
+}
+
+// The part of the right-hand column that's level with a plot.
+fn beside(plot_area: Rect) -> Rect {
+  left = plot_area.right() + 40
+  Rect { ..plot_area, left, width: width - margin - left }
 }
 
 // Lists the lines in two columns, from `top` down, and returns where the list ends.

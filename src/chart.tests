@@ -154,7 +154,30 @@ test "a range with no flow is dotted" {
   expect shapes(picture, "skipped hot") is [[a, b]] and a.x == b.x and a.y > b.y
 }
 
-test "a title can't add markup" {
-  picture = chart(Study(textbook_plant(), 10), "</title><script>\u{1}&")
+test "each flow is an arrow from its start to its target" {
+  study = Study(textbook_plant(), 10)
+  picture = chart(study, "")
+  plot = curves_plot(study, curves_area)
+  arrows = shapes(picture, "flow hot") + shapes(picture, "flow cold")
+  expect arrows.size == 4
+  for at, (start, target) in [(170, 60), (150, 30), (20, 135), (80, 140)] {
+    x = arrows[at][0].x
+    expect is_near(arrows[at][0], point(x, plot.y(Degrees(start))))
+    expect is_near(arrows[at][1], point(x, plot.y(Degrees(target))))
+  }
+}
+
+test "both balances are written out as sums" {
+  picture = chart(Study(textbook_plant(), 10), "")
+  amounts = picture.lines().filter(line => line.contains("class='amount "))
+  expect amounts.size == 6
+  for at, heat in [450, 20, 470, 450, 60, 510] { expect amounts[at].contains(">{heat} kW<") }
+}
+
+test "a title or a flow's name can't add markup" {
+  name = "</title><script>\u{1}&"
+  plant = Plant { hot: [Flow { ..flow(50, 90, 1), name }], cold: [flow(20, 60, 1)] }
+  picture = chart(Study(plant, 10), name)
+  expect picture.count("&lt;script&gt;") == 3
   expect not picture.contains("<script") and not picture.contains("\u{1}")
 }

@@ -37,14 +37,18 @@ pub fn Plot.x(self, value: X) -> F64 { @area.left + @area.width * @x_axis.fracti
 pub fn Plot.y(self, value: Y) -> F64 { @area.bottom() - @area.height * @y_axis.fraction(value) }
 pub fn Plot.at(self, x: X, y: Y) -> Point { point(@x(x), @y(y)) }
 
+// Draws a level line at each of the y axis's numbers. It can continue the grid beside the plot.
+pub fn Plot.grid(self, left: F64, right: F64) -> Html {
+  Html.join(@y_axis.ticks()
+    .map(tick => svg.line("grid", [point(left, @y(tick)), point(right, @y(tick))])))
+}
+
 // Draws the grid, the numbers along both axes, and their titles.
 pub fn Plot.frame(self) -> Html {
   area = @area
-  var out: Html = "", widest = 0.0
+  var out = @grid(area.left, area.right()), widest = 0.0
   for tick in @y_axis.ticks() {
-    y = @y(tick)
-    out.add(svg.line("grid", [point(area.left, y), point(area.right(), y)]))
-    out.add(svg.text("tick", point(area.left - 8, y + 4), figure(tick), :end))
+    out.add(svg.text("tick", point(area.left - 8, @y(tick) + 4), figure(tick), :end))
     widest = max(widest, svg.text_width(figure(tick), 12))
   }
 

@@ -6,6 +6,8 @@
   .title { font-size: 26px; font-weight: bold }
   .summary { font-size: 16px }
   .heading { font-size: 15px; font-weight: bold }
+  .amount { font-weight: bold }
+  .small { font-size: 9px }
   .note { fill: #59616b }
   .tick { font-size: 12px; fill: #59616b }
   .grid { stroke: #22272e; stroke-opacity: 0.08 }
@@ -16,6 +18,7 @@
   text.hot { fill: #d03b23 }
   text.cold { fill: #1f66b5 }
   .curve { stroke-width: 3 }
+  .flow, .arrowhead { stroke-width: 2 }
   .skipped { stroke-width: 1.5; stroke-dasharray: 1 5 }
 
   .recovered { fill: #1c8552 }
