@@ -181,3 +181,30 @@ test "a title or a flow's name can't add markup" {
   expect picture.count("&lt;script&gt;") == 3
   expect not picture.contains("<script") and not picture.contains("\u{1}")
 }
+
+type AnyRate = units.Rate where it > 0
+data AnyFlow { a: units.Temperature, b: units.Temperature, rate: AnyRate }
+
+test "any plant that's accepted is drawn inside the picture" (
+  hot: AnyFlow,
+  cold: AnyFlow,
+  others: List<AnyFlow>,
+  gap: Gap,
+) {
+  var text = "name,start,target,heat_per_degree\n"
+  text.add("hot,{max(hot.a, hot.b)},{min(hot.a, hot.b)},{hot.rate}\n")
+  text.add("cold,{min(cold.a, cold.b)},{max(cold.a, cold.b)},{cold.rate}\n")
+  for other in others.first_items(3) { text.add("other,{other.a},{other.b},{other.rate}\n") }
+  plant = flows.parse_plant(text) catch e {
+    expect e is flows.InvalidFlows { problem: :no_change | :too_much_heat, .. }
+    return
+  }
+
+  picture = chart(Study(plant, gap), "")
+  for class in ["curve hot", "curve cold", "shading", "pinch", "pinch-band", "savings"] {
+    area = if class == "savings" { savings_area } else { curves_area }
+    for shape in shapes(picture, class) {
+      expect shape.all(at => area.contains(Rect { left: at.x, top: at.y, width: 0, height: 0 }))
+    }
+  }
+}

@@ -25,3 +25,4 @@ expect kilowatts(heat_over(2.5, 1000)) == "2,500 kW"
 expect kilowatts(heat_over(0.0001, 0.01)) == "0.000001 kW"
 expect celsius(-1.50) == "-1.5 °C"
 expect celsius(0) == "0 °C"
+expect celsius(-100) == "-100 °C"
