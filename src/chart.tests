@@ -147,6 +147,17 @@ test "the savings never rise with the gap, and the chosen gap is marked on their
   expect picture.contains(">{kilowatts(study.balance.recovered)} at {gap} °C<")
 }
 
+test "the textbook's savings are drawn to scale" {
+  picture = chart(Study(textbook_plant(), 10), "")
+  line = shapes(picture, "savings")
+
+  // They're 470 kW with no gap and 360 kW at 30 °C, on an axis that ends at 150 °C.
+  y = y_at(line, savings_area.left + savings_area.width * 30 / 150)
+    else panic("the line gets there")
+  expect ((savings_area.bottom() - y) / (savings_area.bottom() - line[0][0].y) - 360.0 / 470).abs()
+    < 0.001
+}
+
 test "a range with no flow is dotted" {
   plant = Plant { hot: [flow(20, 60, 2), flow(160, 200, 1)], cold: [flow(30, 180, 1)] }
   picture = chart(Study(plant, 10), "")

@@ -86,7 +86,7 @@ data Placement { box: Rect, leader: [Point; 2] }
 // point on the hot one.
 fn clear_placements(width: F64, first: Span, last: Span) -> List<Placement> {
   var places = List<Placement>()
-  for (dx, dy) in [(22.0, 22.0), (22.0, 90.0), (130.0, 6.0), (6.0, 6.0)] {
+  for (dx, dy) in [(22.0, 22.0), (130.0, 6.0), (6.0, 6.0)] {
     for span in [first, last] {
       places.push(placement(width, span.cold, dx, dy, to_right: true))
       places.push(placement(width, span.hot, -dx, -dy, to_right: false))

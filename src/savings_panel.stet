@@ -32,6 +32,8 @@ pub fn draw_savings(study: Study, area: Rect) -> Html {
   out.add(svg.line("chosen", [point(chosen.x, area.bottom()), point(chosen.x, area.top - 6)]))
   out.add(svg.dot("chosen-dot", chosen, 6))
   caption = "{kilowatts(study.balance.recovered)} at {celsius(study.gap)}"
-  out.add(svg.text("heading recovered", point(chosen.x, area.top - 12), caption, :middle))
+  half = svg.text_width(caption, 15) / 2
+  middle = chosen.x.clamp(area.left + half, area.right() - half)
+  out.add(svg.text("heading recovered", point(middle, area.top - 12), caption, :middle))
   out
 }
