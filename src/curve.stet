@@ -145,10 +145,7 @@ pub fn Curve.heat_at(self, temperature: Degrees) -> Heat {
   claim result.units == heat_below(@flows, temperature.units)
 
   passed = @corners.partition_point(corner => corner.temperature <= temperature)
-  if passed == 0 {
-    proof below_every_flow(@flows, temperature.units)
-    return 0
-  }
+  if passed == 0 { return 0 }
 
   corner = @corners[passed - 1]
   proof is_straight(@flows, corner.temperature.units, temperature.units)

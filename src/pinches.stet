@@ -52,6 +52,7 @@ fn join_runs(temperatures: [Degrees], is_tied: [Bool]) -> List<Pinch> {
 
   var pinches = List<Pinch>()
   for at, temperature in temperatures {
+    // The pinches so far cover just the runs among the bends so far.
     invariant every t: Degrees {
       covers(pinches, t) == is_in_run(temperatures, is_tied, at, t)
     }

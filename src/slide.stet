@@ -110,7 +110,5 @@ pub proof fn a_wider_gap_never_saves_more(hot: Curve, cold: Curve, narrow: Gap, 
 
   prove every t: Degrees {
     surplus(hot.flows, cold.flows, narrow, t.units) <= surplus(hot.flows, cold.flows, wide, t.units)
-  } by {
-    curve.never_falls(hot.flows, t.units + narrow.units, t.units + wide.units)
   }
 }

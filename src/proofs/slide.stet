@@ -28,6 +28,8 @@ pub proof fn between_bends(
   curve.is_straight(cold, a, b)
   curve.is_straight(cold, a, t)
   slope = curve.rate_above(hot, a + gap.units) - curve.rate_above(cold, a)
+
+  // Both points are on one line from `a`.
   prove after == before + slope * (b - a)
   prove surplus(hot, cold, gap, t) == before + slope * (t - a)
 }
@@ -46,6 +48,7 @@ proof fn peaks_at_a_bend(
 
   if temperatures.find_where(bend => bend.units >= t) is some(at) {
     if at == 0 {
+      // Up to the first bend, neither curve has any heat yet.
       first = temperatures[0].units
       curve.below_every_flow(hot, t + gap.units)
       curve.below_every_flow(cold, t)
@@ -55,6 +58,7 @@ proof fn peaks_at_a_bend(
       between_bends(hot, cold, gap, temperatures, at, t)
     }
   } else {
+    // From the last bend on, both curves have all of theirs.
     last = temperatures[temperatures.size - 1].units
     curve.above_every_flow(hot, t + gap.units)
     curve.above_every_flow(cold, t)
@@ -74,8 +78,12 @@ proof fn limits_of_cooling(hot: [Flow], cold: [Flow], gap: Gap, cooling: Heat, w
   curve.below_every_flow(cold, bottom.units)
   curve.above_every_flow(hot, top.units + gap.units)
   curve.above_every_flow(cold, top.units)
+
+  // The gap is kept at both extremes, which gives the two lower limits.
   prove surplus(hot, cold, gap, bottom.units) <= cooling.units
   prove surplus(hot, cold, gap, top.units) <= cooling.units
+
+  // No surplus is more than all that the hot flows give.
   curve.is_within_total(hot, worst + gap.units)
   curve.is_within_total(cold, worst)
 }

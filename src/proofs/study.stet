@@ -11,15 +11,9 @@ proof fn stopped_without_a_pinch(study: Study, t: Degrees) {
   hot = study.hot.flows
   cold = study.cold.flows
   gap = study.gap.units
-  cooling = study.balance.cooling
   bottom: Degrees = study.cold.lowest()
   top = study.hot.highest() - study.gap
 
-  prove not covers(study.pinches, t)
-    and not covers(study.pinches, bottom)
-    and not covers(study.pinches, top)
-  prove slide.surplus(hot, cold, study.gap, bottom.units) <= cooling.units
-  prove slide.surplus(hot, cold, study.gap, top.units) <= cooling.units
   curve.is_within_total(hot, t.units + gap)
   curve.is_within_total(cold, t.units)
   curve.below_every_flow(cold, bottom.units)
@@ -33,11 +27,7 @@ proof fn stopped_without_a_pinch(study: Study, t: Degrees) {
     curve.below_every_flow(hot, t.units + gap)
   } else if t < bottom {
     curve.never_falls(hot, t.units + gap, bottom.units + gap)
-    prove is_pinched(study.hot, study.cold, study.gap, cooling, bottom)
   } else if t > top {
     curve.never_falls(cold, top.units, t.units)
-    prove is_pinched(study.hot, study.cold, study.gap, cooling, top)
-  } else {
-    prove is_pinched(study.hot, study.cold, study.gap, cooling, t)
   }
 }
