@@ -14,3 +14,20 @@
 4. Every pinch point is marked, including ties, and nothing else is marked as one.
 5. Each curve holds exactly the heat of my flows, at their temperatures. No flow is dropped or rounded.
 6. The savings plot agrees with the main chart, and a wider gap never saves more.
+
+## Other rules
+- Temperatures run from -273.15 to 1,000,000 °C, the gap from 0 to 1,000,000 °C, and all the flows
+  together may carry up to 10¹² kW. The upper limits keep the arithmetic exact in 64 bits.
+- A plant needs a hot flow and a cold one. A flow with no heat per degree, or whose start is its
+  target, is refused. Boiling or condensing can be listed as a large rate over 0.01 °C.
+- Columns may be in any order and any case. Other columns, and blank rows, are ignored.
+- A range of temperatures with no flow in it is a dotted upright part of its curve, and can be pinched.
+- Curves that stay exactly the gap apart for a stretch have one pinch there, marked at both ends.
+- If nothing can be recovered, the curves are drawn end to end and don't overlap. Their ends are a
+  pinch only if they're exactly the gap apart.
+- Every pinch is marked, and tied ones are all listed. In a crowd, only those with room get a label.
+- The savings plot joins 251 evenly spaced gaps and the chosen one. It runs from 0 to where nothing is
+  recovered, or on to the chosen gap.
+- Flows are named beside the curves only if there are at most 14. A name is cut at 40 columns, and
+  the heading at 70.
+- `--out` replaces its file all at once, and refuses the file that's named as the input.
