@@ -1,30 +1,12 @@
 // These tests read the shapes back from the SVG, and measure them.
 import ./flows { Flow, Plant }
+import ./picture { attribute, boxes, elements, number, shapes }
 import ./samples { SmallFlows, Step, flow, flows_of, textbook_plant }
 import ./svg { Point }
 import ./units { Degrees, Gap, Heat }
 
 fn small_study(hot: SmallFlows, cold: SmallFlows, gap: Step) -> Study {
   Study(Plant { hot: flows_of(hot), cold: flows_of(cold) }, Degrees(gap))
-}
-
-fn elements(picture: Str, class: Str) -> List<Text> {
-  picture.lines().filter(line => line.contains("class='{class}'")).map(line => Text(line))
-}
-
-fn attribute(element: Str, name: Str) -> Text {
-  (_, some(rest)) = element.cut_text(" {name}='") else panic("the element has that attribute")
-  rest.cut('\'').0
-}
-
-fn number(text: Str) -> F64 { text.to_float() else panic("that's a number") }
-
-// The points of each line or polygon of a class.
-fn shapes(picture: Str, class: Str) -> List<List<Point>> {
-  elements(picture, class).map(element => attribute(element, "points").words().map(pair => {
-    (x, some(y)) = pair.cut(',') else panic("a point has two numbers")
-    point(number(x), number(y))
-  }))
 }
 
 // The height of some lines at `x`, or none if they don't get there.
@@ -116,15 +98,9 @@ test "a crowd of tied pinches is all marked and listed, and no label hides anoth
   picture = chart(Study(Plant { hot: [flow(10, 610, 2)], cold }, 10), "")
   expect elements(picture, "pinch").size == 61 and elements(picture, "listed").size == 61
 
-  boxes = elements(picture, "label").map(element => Rect {
-    left: number(attribute(element, "x")),
-    top: number(attribute(element, "y")),
-    width: number(attribute(element, "width")),
-    height: number(attribute(element, "height")),
-  })
-
-  expect boxes.size > 5
-  for at, box in boxes { expect not boxes[..at].any(other => other.overlaps(box)) }
+  labels = boxes(picture, "label")
+  expect labels.size > 5
+  for at, box in labels { expect not labels[..at].any(other => other.overlaps(box)) }
 }
 
 test "the savings never rise with the gap, and the chosen gap is marked on their line" (

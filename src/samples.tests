@@ -1,5 +1,6 @@
 // Flows for the tests of several modules.
 import ./flows { Flow, Plant }
+import ./study { Study }
 import ./units { Degrees, Rate, Temperature }
 
 // Small whole numbers, so that flows often share an end and pinch points often tie.
@@ -24,4 +25,59 @@ pub fn heat_in_degree(small: [SmallFlow], degree: Int) -> Int {
 // The four-flow problem from Kemp's "Pinch Analysis and Process Integration".
 pub fn textbook_plant() -> Plant {
   Plant { hot: [flow(60, 170, 3), flow(30, 150, 1.5)], cold: [flow(20, 135, 2), flow(80, 140, 4)] }
+}
+
+// A small plant that's moved and stretched, so that it keeps its ties at any size.
+pub data ScaledPlant {
+  hot: SmallFlows,
+  cold: SmallFlows,
+  gap: Step,
+  zero: Zero,
+  degree: DegreeSize,
+  rate: RateSize,
+}
+
+pub type Zero = Degrees where -273.15 <= it <= 900_000
+pub type DegreeSize = Degrees where 0 < it <= 5000
+pub type RateSize = Rate where 0 < it <= 1_000_000
+
+pub fn ScaledPlant.study(self) -> Study {
+  Study(Plant { hot: @scaled(@hot), cold: @scaled(@cold) }, @degree * @gap)
+}
+
+fn ScaledPlant.scaled(self, small: [SmallFlow]) -> List<Flow> {
+  small.map(each => {
+    flow(@zero + @degree * each.low, @zero + @degree * (each.low + each.span), @rate * each.rate)
+  })
+}
+
+// Plants of each shape that's drawn differently, some of which are seldom generated.
+pub type Shape = textbook | tied | bent_pinch | skipped_pinch | end_to_end | too_cool | hot_used_up
+
+pub fn Shape.study(self) -> Study {
+  Study(
+    match self {
+      :textbook => textbook_plant()
+      :tied => Plant {
+        hot: [flow(30, 170, 2)],
+        cold: [flow(40, 80, 3), flow(80, 120, 1), flow(120, 160, 3)],
+      }
+
+      // The curves stay the gap apart around three corners, and each has others beyond the pinch.
+      :bent_pinch => Plant {
+        hot: [flow(0, 60, 1), flow(60, 90, 4), flow(90, 110, 1), flow(130, 160, 2)],
+        cold: [flow(20, 30, 2), flow(50, 80, 4), flow(80, 100, 1), flow(120, 190, 2)],
+      }
+
+      :skipped_pinch => Plant {
+        hot: [flow(20, 60, 2), flow(160, 200, 1)],
+        cold: [flow(30, 50, 1), flow(150, 180, 3)],
+      }
+
+      :end_to_end => Plant { hot: [flow(-20, 60, 1)], cold: [flow(50, 80, 1)] }
+      :too_cool => Plant { hot: [flow(20, 55, 1)], cold: [flow(50, 80, 1)] }
+      :hot_used_up => Plant { hot: [flow(200, 300, 1)], cold: [flow(20, 100, 5)] }
+    },
+    10,
+  )
 }

@@ -1,0 +1,60 @@
+import ./chart { chart }
+import ./picture { Panel, boxes, follows, is_close, read_curves_panel, shapes, writings }
+import ./samples { ScaledPlant, Shape }
+import ./slide { Balance }
+
+test "by the numbers on its axes, the main panel is right for each shape of plant" {
+  expect_true_panel(each(Shape.all).study())
+}
+
+test "by the numbers on its axes, the main panel is right for any plant" (plant: ScaledPlant) {
+  expect_true_panel(plant.study())
+}
+
+fn expect_true_panel(study: Study) {
+  drawn = chart(study, "")
+  panel = read_curves_panel(drawn)
+  Balance { recovered, heating, cooling } = study.balance
+  expect_curve(drawn, panel, "hot", study.hot, 0)
+  expect_curve(drawn, panel, "cold", study.cold, cooling)
+  expect_zone(drawn, panel, "cooling", "Outside cooling", 0, cooling)
+  expect_zone(drawn, panel, "recovered", "Heat recovered", cooling, recovered)
+  expect_zone(drawn, panel, "heating", "Outside heating", cooling + recovered, heating)
+}
+
+// Each pair of neighboring corners is joined, by a dotted line if there's no heat between them.
+fn expect_curve(drawn: Str, panel: Panel, side: Str, curve: Curve, offset: Heat) {
+  var solid = List<Point>(), dotted = List<Point>()
+  for at in 1..curve.corners.size {
+    (a, b) = (curve.corners[at - 1], curve.corners[at])
+    edit ends = if a.heat == b.heat { dotted } else { solid }
+    ends.push(panel.at(offset + a.heat, a.temperature))
+    ends.push(panel.at(offset + b.heat, b.temperature))
+  }
+
+  expect follows(segment_ends(shapes(drawn, "curve {side}")), solid)
+  expect follows(segment_ends(shapes(drawn, "skipped {side}")), dotted)
+}
+
+fn segment_ends(lines: [List<Point>]) -> List<Point> {
+  var ends = List<Point>()
+  for line in lines {
+    for at in 1..line.size { ends.extend(line[at - 1..at + 1]) }
+  }
+
+  ends
+}
+
+// The tint and the bar above it span the zone's heat, and its amount is written under its name.
+fn expect_zone(drawn: Str, panel: Panel, class: Str, name: Str, start: Heat, heat: Heat) {
+  parts = boxes(drawn, "zone {class}") + boxes(drawn, class)
+  expect parts.size == 2
+  for part in parts {
+    expect is_close(part.left, panel.x.pixel(F64(start)))
+    expect is_close(part.right(), panel.x.pixel(F64(start + heat)))
+  }
+
+  (title, amount) = (writings(drawn, class)[0], writings(drawn, "heading {class}")[0])
+  expect title.words == name and amount.words == kilowatts(heat)
+  expect title.at.x == amount.at.x and title.at.y < amount.at.y < panel.area.top
+}

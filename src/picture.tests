@@ -1,0 +1,143 @@
+// Reads a chart back from its SVG, for the tests of several modules. It takes its scales from the
+// numbers along the axes, as a person would, and shares no arithmetic with the drawing.
+import ./svg { Point, Rect, point }
+
+pub fn elements(picture: Str, class: Str) -> List<Text> {
+  marker = "class='{class}'"
+  picture.lines().filter(line => line.contains(marker)).map(line => Text(line))
+}
+
+pub fn attribute(element: Str, name: Str) -> Text {
+  (_, some(rest)) = element.cut_text(" {name}='") else panic("the element has that attribute")
+  rest.cut('\'').0
+}
+
+pub fn number(text: Str) -> F64 { text.to_float() else panic("that's a number") }
+
+// The points of each line or polygon of a class.
+pub fn shapes(picture: Str, class: Str) -> List<List<Point>> {
+  elements(picture, class).map(element => attribute(element, "points").words().map(pair => {
+    (x, some(y)) = pair.cut(',') else panic("a point has two numbers")
+    point(number(x), number(y))
+  }))
+}
+
+pub fn boxes(picture: Str, class: Str) -> List<Rect> {
+  elements(picture, class).filter(element => element.starts_with("<rect")).map(element => Rect {
+    left: number(attribute(element, "x")),
+    top: number(attribute(element, "y")),
+    width: number(attribute(element, "width")),
+    height: number(attribute(element, "height")),
+  })
+}
+
+// `anchor` is :upright for text that reads upward.
+pub data Writing { words: Text, at: Point, anchor: Anchor }
+pub type Anchor = start | middle | end | upright
+
+pub fn writings(picture: Str, class: Str) -> List<Writing> {
+  elements(picture, class).filter(element => element.starts_with("<text")).map(element => {
+    (_, some(rest)) = element.cut('>') else panic("the tag is closed")
+    words = rest.trim_suffix("</text>").replace("&#39;", "'")
+    if element.contains(" transform='") {
+      [x, y, "rotate(-90"] = attribute(element, "transform")
+          .trim_prefix("translate(")
+          .replace(")", "")
+          .words()
+          .list()
+        else panic("upright text is moved and then turned")
+      return Writing { words, at: point(number(x), number(y)), anchor: :upright }
+    }
+
+    Writing {
+      words,
+      at: point(number(attribute(element, "x")), number(attribute(element, "y"))),
+      anchor: Anchor.from_name(attribute(element, "text-anchor")) else panic("that's an anchor"),
+    }
+  })
+}
+
+// Positions are rounded to 0.01 px, and a scale magnifies that beyond its first and last numbers.
+pub fn is_close(a: F64, b: F64) -> Bool { (a - b).abs() < 0.05 }
+
+pub fn is_at(drawn: Point, expected: Point) -> Bool {
+  is_close(drawn.x, expected.x) and is_close(drawn.y, expected.y)
+}
+
+pub fn follows(drawn: [Point], expected: [Point]) -> Bool {
+  drawn.size == expected.size and every at in 0..drawn.size { is_at(drawn[at], expected[at]) }
+}
+
+// A number on an axis, and the position of the line that it's beside.
+data Tick { value: F64, pixel: F64 }
+pub type Scale { ticks: List<Tick> }
+
+pub fn Scale.pixel(self, value: F64) -> F64 {
+  (first, last) = (@ticks[0], @ticks[@ticks.size - 1])
+  first.pixel + (last.pixel - first.pixel) * (value - first.value) / (last.value - first.value)
+}
+
+pub data Panel { area: Rect, x: Scale, y: Scale }
+
+pub fn Panel.at<X: Decimal, Y: Decimal>(self, x: X, y: Y) -> Point {
+  point(@x.pixel(F64(x)), @y.pixel(F64(y)))
+}
+
+pub fn read_curves_panel(picture: Str) -> Panel {
+  read_panel(picture, 0, "Heat (kW)", "Temperature (°C)")
+}
+
+pub fn read_savings_panel(picture: Str) -> Panel {
+  read_panel(picture, 1, "Smallest gap (°C)", "Heat recovered (kW)")
+}
+
+// The middle of a digit is about this far above its baseline.
+const half_digit = 4.0
+
+// Fails the test unless the axes have these titles, every number is beside its own line, and the
+// numbers are evenly spaced.
+fn read_panel(picture: Str, position: Int, x_title: Str, y_title: Str) -> Panel {
+  axis_lines = shapes(picture, "axis")
+  [top, origin, right] =
+    axis_lines.filter(line => line.size == 3)[position] else panic("the two axes are one line")
+  area = Rect { left: top.x, top: top.y, width: right.x - origin.x, height: origin.y - top.y }
+  numbers = writings(picture, "tick")
+
+  left = numbers.filter(each => each.anchor is :end and is_level_with(area, each.at.y - half_digit))
+  grid = shapes(picture, "grid")
+    .filter(line => line[0].x == area.left and is_level_with(area, line[0].y))
+  expect left.size == grid.size
+  var y_ticks = List<Tick>()
+  for at, each in left {
+    y = grid[at][0].y
+    expect grid[at][1] == point(area.right(), y)
+    expect (each.at.y - half_digit - y).abs() <= 2 and area.left - 20 < each.at.x < area.left
+    y_ticks.push(Tick { value: number(each.words.replace(",", "")), pixel: y })
+  }
+
+  below = numbers.filter(each => each.anchor is :middle and origin.y < each.at.y < origin.y + 30)
+  notches = axis_lines.filter(line => line.size == 2 and line[0].y == origin.y)
+  expect below.size == notches.size
+  var x_ticks = List<Tick>()
+  for at, each in below {
+    expect notches[at].all(end => end.x == each.at.x)
+    x_ticks.push(Tick { value: number(each.words.replace(",", "")), pixel: each.at.x })
+  }
+
+  titles = writings(picture, "note")
+  expect titles.filter(each => origin.y < each.at.y < origin.y + 60).map(each => each.words)
+    == [Text(x_title)]
+  expect titles.filter(each => is_level_with(area, each.at.y)).map(each => each.words)
+    == [Text(y_title)]
+
+  Panel { area, x: even_scale(x_ticks), y: even_scale(y_ticks) }
+}
+
+fn is_level_with(area: Rect, y: F64) -> Bool { area.top - 2 <= y <= area.bottom() + 2 }
+
+fn even_scale(take ticks: List<Tick>) -> Scale {
+  scale = Scale { ticks }
+  expect scale.ticks.size >= 2
+  expect scale.ticks.all(tick => is_close(scale.pixel(tick.value), tick.pixel))
+  scale
+}
