@@ -22,6 +22,11 @@ pub fn shapes(picture: Str, class: Str) -> List<List<Point>> {
   }))
 }
 
+pub fn dots(picture: Str, class: Str) -> List<Point> {
+  elements(picture, class)
+    .map(dot => point(number(attribute(dot, "cx")), number(attribute(dot, "cy"))))
+}
+
 pub fn boxes(picture: Str, class: Str) -> List<Rect> {
   elements(picture, class).filter(element => element.starts_with("<rect")).map(element => Rect {
     left: number(attribute(element, "x")),
@@ -66,6 +71,27 @@ pub fn is_at(drawn: Point, expected: Point) -> Bool {
 
 pub fn follows(drawn: [Point], expected: [Point]) -> Bool {
   drawn.size == expected.size and every at in 0..drawn.size { is_at(drawn[at], expected[at]) }
+}
+
+// Like `follows`, but a point may be left out if the line goes straight through it.
+pub fn traces(drawn: [Point], expected: [Point]) -> Bool {
+  var next = 0
+  for place in expected {
+    if next == drawn.size { return false }
+    if is_at(drawn[next], place) {
+      next += 1
+    } else if next == 0 or not is_on_segment(place, drawn[next - 1], drawn[next]) {
+      return false
+    }
+  }
+
+  next == drawn.size
+}
+
+fn is_on_segment(place: Point, a: Point, b: Point) -> Bool {
+  (dx, dy) = (b.x - a.x, b.y - a.y)
+  part = (((place.x - a.x) * dx + (place.y - a.y) * dy) / (dx * dx + dy * dy)).clamp(0, 1)
+  is_at(place, point(a.x + part * dx, a.y + part * dy))
 }
 
 // A number on an axis, and the position of the line that it's beside.

@@ -1,0 +1,114 @@
+import ./chart { chart }
+import ./flows { Flow, Plant }
+import ./picture {
+  Panel, boxes, dots, follows, is_at, is_close, read_curves_panel, shapes, traces, writings,
+}
+import ./samples { ScaledPlant, Shape, flow }
+import ./units { figure }
+import ./slide
+
+test "the pinches' marks, bands and labels are right for each shape of plant" {
+  expect_true_pinches(each(Shape.all).study())
+}
+
+test "the pinches' marks, bands and labels are right for any plant" (plant: ScaledPlant) {
+  expect_true_pinches(plant.study())
+}
+
+test "in a crowd, each label is beside the pinch that it names" {
+  var cold = List<Flow>()
+  for n in 0..120 {
+    cold.push(flow(Degrees(5 * n), Degrees(5 * n + 5), if n % 2 == 0 { 3 } else { 1 }))
+  }
+
+  study = Study(Plant { hot: [flow(10, 610, 2)], cold }, 10)
+  expect 5 < boxes(chart(study, ""), "label").size < study.pinches.size
+  expect_true_pinches(study)
+}
+
+test "a label gives the pinch's temperature on each curve" {
+  drawn = chart(Shape.textbook.study(), "")
+  expect ["pinch-name", "hot", "cold"].map(class => writings(drawn, class)[0].words)
+    == ["Pinch", "90 °C hot", "80 °C cold"]
+}
+
+test "a long pinch's band follows the curves around their corners" {
+  drawn = chart(Shape.bent_pinch.study(), "")
+  panel = read_curves_panel(drawn)
+  corners: List<(Degrees, Degrees)> = [(60, 50), (180, 80), (200, 100), (200, 120), (260, 150)]
+  above = corners.map(((heat, t)) => panel.at(heat, t + 10))
+  below = corners.map(((heat, t)) => panel.at(heat, t))
+  expect shapes(drawn, "pinch-band") is [band] and traces(band, above + below.reversed())
+}
+
+fn expect_true_pinches(study: Study) {
+  drawn = chart(study, "")
+  panel = read_curves_panel(drawn)
+  expect_marks(drawn, panel, study)
+  expect_bands(drawn, panel, study)
+  expect_labels(drawn, panel, study)
+}
+
+// The cold end of the gap and then the hot one. They're found from the hot curve, where the drawing
+// uses the cold one.
+fn gap_ends(panel: Panel, study: Study, t: Degrees) -> List<Point> {
+  heat = study.hot.heat_at(t + study.gap)
+  [panel.at(heat, t), panel.at(heat, t + study.gap)]
+}
+
+fn marked_points(panel: Panel, study: Study, pinch: Pinch) -> List<Point> {
+  first = gap_ends(panel, study, pinch.low)
+  if pinch.low == pinch.high { first } else { first + gap_ends(panel, study, pinch.high) }
+}
+
+fn expect_marks(drawn: Str, panel: Panel, study: Study) {
+  expected = study.pinches.flat_map(pinch => marked_points(panel, study, pinch))
+  expect follows(shapes(drawn, "pinch").flat_map(bar => bar), expected)
+  expect follows(dots(drawn, "pinch-dot"), expected)
+}
+
+// A band runs up the hot curve and back down the cold one.
+fn expect_bands(drawn: Str, panel: Panel, study: Study) {
+  stretches = study.pinches.filter(pinch => pinch.low < pinch.high)
+  bands = shapes(drawn, "pinch-band")
+  expect bands.size == stretches.size
+  for at, pinch in stretches {
+    ends = slide.bends(study.hot, study.cold, study.gap)
+      .filter(t => pinch.low <= t <= pinch.high)
+      .map(t => gap_ends(panel, study, t))
+    expect traces(bands[at], ends.map(pair => pair[1]) + ends.reversed().map(pair => pair[0]))
+  }
+}
+
+// Each label leads to the pinch that it names, and gives that pinch's temperatures.
+fn expect_labels(drawn: Str, panel: Panel, study: Study) {
+  (labels, leaders) = (boxes(drawn, "label"), shapes(drawn, "leader"))
+  (names, hot, cold) =
+    (writings(drawn, "pinch-name"), writings(drawn, "hot"), writings(drawn, "cold"))
+  expect labels.is_empty() == study.pinches.is_empty()
+  expect names.size == labels.size and leaders.size == labels.size
+  for at, box in labels {
+    position = if study.pinches.size == 1 {
+      expect names[at].words == "Pinch"
+      1
+    } else {
+      names[at].words.trim_prefix("Pinch ").to_int() else panic("tied pinches are numbered")
+    }
+
+    pinch = study.pinches[position - 1]
+    expect hot[at].words == "{in_words(pinch.low + study.gap, pinch.high + study.gap)} hot"
+    expect cold[at].words == "{in_words(pinch.low, pinch.high)} cold"
+    expect box.top < names[at].at.y < hot[at].at.y < cold[at].at.y < box.bottom()
+    expect [names[at], hot[at], cold[at]].all(line => box.left < line.at.x < box.left + 20)
+
+    [from, to] = leaders[at] else panic("a leader is straight")
+    expect marked_points(panel, study, pinch).any(mark => is_at(from, mark))
+    expect is_close(to.x, box.left) or is_close(to.x, box.right())
+    expect is_close(to.y, box.top) or is_close(to.y, box.bottom())
+    expect panel.area.contains(box)
+  }
+}
+
+fn in_words(low: Degrees, high: Degrees) -> Text {
+  if low < high { "{figure(low)} to {figure(high)} °C" } else { "{figure(low)} °C" }
+}
