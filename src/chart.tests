@@ -1,7 +1,7 @@
 // These tests read the shapes back from the SVG, and measure them.
 import ./flows { Flow, Plant }
-import ./picture { attribute, boxes, elements, number, shapes }
-import ./samples { SmallFlows, Step, flow, flows_of, textbook_plant }
+import ./picture { attribute, boxes, elements, number, shapes, writings }
+import ./samples { Shape, SmallFlows, Step, flow, flows_of, textbook_plant }
 import ./svg { Point }
 import ./units { Degrees, Gap, Heat }
 
@@ -29,6 +29,55 @@ test "the textbook's amounts are in the picture" {
   expect elements(picture, "heading cooling")[0].contains(">60 kW<")
   expect elements(picture, "heading recovered")[0].contains(">450 kW<")
   expect elements(picture, "heading heating")[0].contains(">20 kW<")
+}
+
+fn words_of(picture: Str, class: Str) -> List<Text> {
+  writings(picture, class).map(writing => writing.words)
+}
+
+test "the headline gives the heat that's recovered, the gap and the pinch" {
+  picture = chart(Shape.textbook.study(), "Works")
+  headline = "450 kW of heat can be reused with a gap of at least 10 °C."
+  expect words_of(picture, "title") == ["Works"]
+  expect words_of(picture, "summary") == [Text(headline), "Pinch: 90 °C hot, 80 °C cold"]
+  expect picture.contains("<desc>{headline}</desc>")
+  expect words_of(picture, "listed").is_empty()
+}
+
+test "the headline counts tied pinches, which are then listed" {
+  picture = chart(Shape.tied.study(), "")
+  expect words_of(picture, "summary")[1] == "2 pinch points tie. They're listed below."
+  expect words_of(picture, "listed")
+    == ["Pinch 1: 50 °C hot, 40 °C cold", "Pinch 2: 130 °C hot, 120 °C cold"]
+}
+
+test "however many pinches tie, each is listed in a place of its own on the page" {
+  count = each(2, 3, 61)
+  var cold = List<Flow>()
+  for n in 0..2 * count - 2 {
+    cold.push(flow(Degrees(n), Degrees(n + 1), if n % 2 == 0 { 3 } else { 1 }))
+  }
+
+  study = Study(Plant { hot: [flow(10, Degrees(2 * count + 8), 2)], cold }, 10)
+  picture = chart(study, "")
+  [paper] = boxes(picture, "paper") else panic("there's one page")
+  expect picture.contains(
+    "width=\"{paper.width}\" height=\"{paper.height}\" viewBox=\"0 0 {paper.width} {paper.height}\""
+  )
+
+  listed = writings(picture, "listed")
+  expect listed.size == count and listed.map(line => line.words) == pinch_lines(study)
+  places = listed.map(line => Rect { left: line.at.x, top: line.at.y - 13, width: 500, height: 16 })
+  for at, place in places {
+    expect paper.contains(place) and place.top > savings_area.bottom() + 50
+    expect not places[..at].any(other => other.overlaps(place))
+  }
+}
+
+test "the heading is cut at 70 columns" {
+  study = Shape.textbook.study()
+  expect words_of(chart(study, "a".repeat(70)), "title") == ["a".repeat(70)]
+  expect words_of(chart(study, "a".repeat(71)), "title") == ["a".repeat(69) + "…"]
 }
 
 test "as drawn, the curves keep the gap, and the shading is just what's between them" (
@@ -159,6 +208,27 @@ test "both balances are written out as sums" {
   amounts = picture.lines().filter(line => line.contains("class='amount "))
   expect amounts.size == 6
   for at, heat in [450, 20, 470, 450, 60, 510] { expect amounts[at].contains(">{heat} kW<") }
+}
+
+// SVG gives a line no stroke and a shape a black fill, so a class without a rule would hide the
+// line, or whatever is behind the shape.
+test "every line has a stroke, and every shape a fill" {
+  picture = chart(each(Shape.all).study(), "")
+  for element in picture.lines() {
+    tag = element.trim_prefix("<").cut(' ').0
+    if tag is "polyline" | "polygon" | "rect" | "circle" {
+      property = if tag == "polyline" { " stroke: #" } else { " fill: #" }
+      expect attribute(element, "class").words().any(class => {
+        picture.lines().any(rule => {
+          [".{class} \{", "{tag}.{class} \{"].any(start => rule.trim().starts_with(start))
+            and rule.contains(property)
+        })
+      })
+    }
+  }
+
+  expect picture.contains("polyline \{ fill: none;")
+  expect picture.lines().any(rule => rule.contains(".skipped \{") and rule.contains("dasharray"))
 }
 
 test "a title or a flow's name can't add markup" {
