@@ -20,7 +20,8 @@
   together may carry up to 10¹² kW. The upper limits keep the arithmetic exact in 64 bits.
 - A plant needs a hot flow and a cold one. A flow with no heat per degree, or whose start is its
   target, is refused. Boiling or condensing can be listed as a large rate over 0.01 °C.
-- Columns may be in any order and any case. Other columns, and blank rows, are ignored.
+- Columns may be in any order and any case. Other columns, and blank rows, are ignored. Any other row
+  needs as many cells as the header, and none of the four columns may be named twice.
 - A range of temperatures with no flow in it is a dotted upright part of its curve, and can be pinched.
 - Curves that stay exactly the gap apart for a stretch have one pinch there, marked at both ends.
 - If nothing can be recovered, the curves are drawn end to end and don't overlap. Their ends are a

@@ -28,20 +28,16 @@ InvalidFlows is Shown {
   }
 }
 
-const columns: List<Text> = ["name", "start", "target", "heat_per_degree"]
-
 pub fn parse_plant(text: Str) -> Plant {
-  var rows = csv.named_reader(text, ',')
-  rows.rename_columns(name => name.trim().lower_ascii())
-  if not columns.all(column => rows.names.has(column)) {
-    fail InvalidFlows { line: none, problem: :missing_column }
-  }
-
+  var rows = csv.reader(text, ',')
+  columns = read_header(edit rows)
   var hot = List<Flow>(), cold = List<Flow>(), total: i128 = 0
-  while rows.next() {
-    // A spreadsheet writes an empty row as a line of commas.
-    if rows.row.all(cell => cell.is_blank()) { continue }
-    (flow, is_hot) = parse_flow(rows) catch problem {
+  while next_filled_row(edit rows) {
+    if rows.row.size != columns.count {
+      fail csv.ParseError { line: rows.line, kind: :wrong_cell_count }
+    }
+
+    (flow, is_hot) = parse_flow(rows.row, columns) catch problem {
       fail InvalidFlows { line: rows.line, problem }
     }
 
@@ -58,20 +54,54 @@ pub fn parse_plant(text: Str) -> Plant {
   Plant { hot, cold }
 }
 
-// Returns the current row's flow, and whether it's a hot one.
-fn parse_flow(rows: csv.Reader) -> (Flow, Bool) {
-  start = parse_temperature(cell(rows, "start")) else fail Problem.bad_start
-  target = parse_temperature(cell(rows, "target")) else fail Problem.bad_target
-  rate = Rate.read(cell(rows, "heat_per_degree")) else fail Problem.bad_rate
+// A spreadsheet writes an empty row as a line of commas.
+fn next_filled_row(edit rows: csv.Reader) -> Bool {
+  while rows.next() {
+    if not rows.row.all(cell => cell.is_blank()) { return true }
+  }
+
+  false
+}
+
+// How many cells a row has, and where the four that are needed are.
+data Columns { count: Size, name: Size, start: Size, target: Size, rate: Size }
+  where name < count and start < count and target < count and rate < count
+
+// csv's own header reader won't do, since it refuses a blank row of the wrong length, and two
+// ignored columns with one name.
+fn read_header(edit rows: csv.Reader) -> Columns {
+  if not next_filled_row(edit rows) { fail InvalidFlows { line: none, problem: :missing_column } }
+  names = rows.row.map(name => name.trim().lower_ascii())
+  Columns {
+    count: names.size,
+    name: find_column(names, "name", rows.line),
+    start: find_column(names, "start", rows.line),
+    target: find_column(names, "target", rows.line),
+    rate: find_column(names, "heat_per_degree", rows.line),
+  }
+}
+
+fn find_column(names: [Text], wanted: Str, line: Size) -> Size {
+  if names.count(name => name == wanted) > 1 {
+    fail csv.ParseError { line, kind: :duplicate_column }
+  }
+
+  names.find_where(name => name == wanted)
+    else fail InvalidFlows { line: none, problem: :missing_column }
+}
+
+// Returns a row's flow, and whether it's a hot one.
+fn parse_flow(row: [Text], columns: Columns) -> (Flow, Bool) {
+  require row.size == columns.count
+
+  start = parse_temperature(row[columns.start].trim()) else fail Problem.bad_start
+  target = parse_temperature(row[columns.target].trim()) else fail Problem.bad_target
+  rate = Rate.read(row[columns.rate].trim()) else fail Problem.bad_rate
   if rate <= 0 { fail Problem.bad_rate }
   if start == target { fail Problem.no_change }
 
-  flow = Flow { name: cell(rows, "name"), low: min(start, target), high: max(start, target), rate }
-  (flow, start > target)
+  name = row[columns.name].trim()
+  (Flow { name, low: min(start, target), high: max(start, target), rate }, start > target)
 }
 
 fn parse_temperature(text: Str) -> Temperature? { Temperature.of(try units.Degrees.read(text)) }
-
-fn cell(rows: csv.Reader, column: Str) -> Text {
-  (rows.get(column) else panic("the header was checked for every column")).trim()
-}

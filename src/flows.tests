@@ -59,3 +59,32 @@ test "a decimal comma is refused, and isn't taken for another column" {
     kind: :wrong_cell_count,
   }
 }
+
+const two_flows = Plant {
+  hot: [Flow { name: "a", low: 20, high: 100, rate: 1 }],
+  cold: [Flow { name: "b", low: 10, high: 50, rate: 2 }],
+}
+
+test "a blank row is ignored wherever it is, and however many cells it has" {
+  var lines: List<Text> = [header.trim(), "a,100,20,1", "b,10,50,2"]
+  lines.insert(each(0..4), each("", "  ", "\t", ",,", ",,,", " , ,,,,,"))
+  expect parse_plant(lines.join("\n")) == two_flows
+}
+
+test "other columns are ignored, even if they share a name" {
+  expect parse_plant("Notes,{header.trim()},notes,,\nx,a,100,20,1,y,,\n,b,10,50,2,,,z\n")
+    == two_flows
+}
+
+test "a column that's needed can't be named twice" {
+  expect parse_plant(
+    "\n{header.trim()}, Start\na,100,20,1,90\nb,10,50,2,5\n"
+  ) fails csv.ParseError { line: 2, kind: :duplicate_column }
+}
+
+test "a row that's short of a cell is refused" {
+  expect parse_plant("{header.trim()},notes\na,100,20,1\n") fails csv.ParseError {
+    line: 2,
+    kind: :wrong_cell_count,
+  }
+}
