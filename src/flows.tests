@@ -88,3 +88,34 @@ test "a row that's short of a cell is refused" {
     kind: :wrong_cell_count,
   }
 }
+
+// Few enough flows of this size are always within the limit on heat.
+type ModestRate = Rate where 0 < it <= 10_000
+data Row { name: Text, start: Temperature, target: Temperature, rate: ModestRate }
+type Rows = List<Row> where it.size <= 40
+
+test "every flow is read back exactly, even one that's listed twice" (rows: Rows, turn: u8) {
+  var text = "", expected = two_flows
+  add_line(edit text, ["name", "start", "target", "heat_per_degree"], turn)
+  add_line(edit text, ["a", "100", "20", "1"], turn)
+  add_line(edit text, ["b", "10", "50", "2"], turn)
+  for row in rows + rows.last_items(1) {
+    if row.start == row.target { continue }
+    add_line(edit text, [row.name, "{row.start}", "{row.target}", "{row.rate}"], turn)
+    name = row.name.trim()
+    if row.start > row.target {
+      expected.hot.push(Flow { name, low: row.target, high: row.start, rate: row.rate })
+    } else {
+      expected.cold.push(Flow { name, low: row.start, high: row.target, rate: row.rate })
+    }
+  }
+
+  expect parse_plant(text) == expected
+}
+
+// `turn` chooses the column that comes first.
+fn add_line(edit text: Text, cells: [Text; 4], turn: u8) {
+  quoted = cells.map(cell => "\"" + cell.replace("\"", "\"\"") + "\"")
+  first = Int(turn) % 4
+  text.add((quoted[first..] + quoted[..first]).join(",") + "\n")
+}
