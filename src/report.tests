@@ -20,3 +20,10 @@ test "a plant with no pinch is told why" {
   expect lines_for([flow(200, 300, 5)], [flow(20, 100, 1)])
     == ["No pinch: the cold flows get all that they need before the gap closes to 10 °C."]
 }
+
+test "flows are only called too cool if they miss the gap, by however little" {
+  cold = [flow(50, 80, 1)]
+  expect lines_for([flow(20, 59.99, 1)], cold)[0].contains("no hot flow starts as much as 10 °C")
+  expect lines_for([flow(20, 60, 1)], cold) == ["Pinch: 60 °C hot, 50 °C cold"]
+  expect lines_for([flow(20, 60.01, 1)], cold) == ["Pinch: 60 to 60.01 °C hot, 50 to 50.01 °C cold"]
+}

@@ -112,3 +112,27 @@ pub proof fn a_wider_gap_never_saves_more(hot: Curve, cold: Curve, narrow: Gap, 
     surplus(hot.flows, cold.flows, narrow, t.units) <= surplus(hot.flows, cold.flows, wide, t.units)
   }
 }
+
+// Some heat is recovered just when a hot flow starts more than the gap above a cold one.
+pub proof fn when_heat_is_recovered(hot: Curve, cold: Curve, gap: Gap, balance: Balance) {
+  require adds_up(balance, hot.flows, cold.flows)
+  require keeps_gap(hot.flows, cold.flows, gap, balance.cooling)
+  require is_tight(hot.flows, cold.flows, gap, balance.cooling)
+  claim (balance.recovered > 0) == (hot.highest() - cold.lowest() > gap)
+
+  bottom: Degrees = cold.lowest()
+  if hot.highest() - bottom > gap {
+    prove every t: Degrees {
+      surplus(hot.flows, cold.flows, gap, t.units) < total_heat(hot.flows)
+    } by {
+      curve.every_flow_counts(hot.flows, t.units + gap.units)
+      curve.every_flow_counts(cold.flows, t.units)
+      curve.is_within_total(hot.flows, t.units + gap.units)
+      curve.is_within_total(cold.flows, t.units)
+    }
+  } else {
+    curve.above_every_flow(hot.flows, bottom.units + gap.units)
+    curve.below_every_flow(cold.flows, bottom.units)
+    prove surplus(hot.flows, cold.flows, gap, bottom.units) == total_heat(hot.flows)
+  }
+}

@@ -37,12 +37,25 @@ pub type Unpinched = too_cool | hot_used_up | cold_satisfied
 pub fn Study.why_unpinched(self) -> Unpinched? {
   claim (result is none) == (@pinches.size > 0)
   claim if result is some(:too_cool) { @balance.recovered == 0 }
+
+  // This is the report's "no hot flow starts as much as the gap above a cold one".
+  claim (result is some(:too_cool)) == every hot in @hot.flows {
+    every cold in @cold.flows { hot.high - cold.low < @gap }
+  }
+
   claim if result is some(:hot_used_up) { @balance.cooling == 0 }
 
   // So a plant that recovers heat, and still needs both heating and cooling, always has a pinch.
   claim if result is some(:cold_satisfied) { @balance.heating == 0 }
 
-  if not @pinches.is_empty() { return none }
+  if not @pinches.is_empty() {
+    proof {
+      prove is_pinched(@hot, @cold, @gap, @balance.cooling, @pinches[0].low)
+    }
+
+    return none
+  }
+
   proof {
     prove every t: Degrees {
       if slide.surplus(@hot.flows, @cold.flows, @gap, t.units) == @balance.cooling.units {
@@ -51,6 +64,8 @@ pub fn Study.why_unpinched(self) -> Unpinched? {
     } by {
       stopped_without_a_pinch(self, t)
     }
+
+    too_cool_without_a_pinch(self)
   }
 
   if @balance.recovered == 0 {

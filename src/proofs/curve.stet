@@ -50,3 +50,14 @@ pub proof fn never_falls(flows: [Flow], a: Int, b: Int) {
   require a <= b
   claim heat_below(flows, a) <= heat_below(flows, b)
 }
+
+// A curve has some heat below any temperature that a flow is under, and likewise above.
+pub proof fn every_flow_counts(flows: [Flow], t: Int) {
+  claim if any flow in flows { flow.low.units < t } { heat_below(flows, t) > 0 }
+  claim if any flow in flows { t < flow.high.units } { heat_below(flows, t) < total_heat(flows) }
+
+  if flows.size > 0 {
+    every_flow_counts(flows[..flows.size - 1], t)
+    is_within_total(flows[..flows.size - 1], t)
+  }
+}

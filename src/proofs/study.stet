@@ -31,3 +31,17 @@ proof fn stopped_without_a_pinch(study: Study, t: Degrees) {
     curve.never_falls(cold, top.units, t.units)
   }
 }
+
+// Curves whose ends are exactly the gap apart recover nothing either, but they're pinched there.
+proof fn too_cool_without_a_pinch(study: Study) {
+  require study.pinches.size == 0
+  claim (study.balance.recovered == 0) == (study.hot.highest() - study.cold.lowest() < study.gap)
+
+  slide.when_heat_is_recovered(study.hot, study.cold, study.gap, study.balance)
+  bottom: Degrees = study.cold.lowest()
+  if study.hot.highest() - bottom == study.gap {
+    curve.below_every_flow(study.cold.flows, bottom.units)
+    curve.above_every_flow(study.hot.flows, bottom.units + study.gap.units)
+    prove is_pinched(study.hot, study.cold, study.gap, study.balance.cooling, bottom)
+  }
+}
