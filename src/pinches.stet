@@ -21,10 +21,17 @@ pub spec fn is_pinched(hot: Curve, cold: Curve, gap: Gap, cooling: Heat, t: Degr
     and surplus(hot.flows, cold.flows, gap, t.units) == cooling.units
 }
 
+// Each pinch is hotter than the last, with a temperature between them. So none is listed twice, and
+// a stretch is never split in two.
+pub spec fn are_apart(pinches: [Pinch]) -> Bool {
+  every i in 1..pinches.size { pinches[i - 1].high.units + 1 < pinches[i].low.units }
+}
+
 // Returns the pinches from the coldest to the hottest.
 pub fn find_pinches(hot: Curve, cold: Curve, gap: Gap, cooling: Heat) -> List<Pinch> {
   proved require keeps_gap(hot.flows, cold.flows, gap, cooling)
   claim every t: Degrees { covers(result, t) == is_pinched(hot, cold, gap, cooling, t) }
+  claim are_apart(result)
 
   from = max(cold.lowest(), hot.lowest() - gap)
   to = min(cold.highest(), hot.highest() - gap)
@@ -50,6 +57,8 @@ fn join_runs(temperatures: [Degrees], is_tied: [Bool]) -> List<Pinch> {
     covers(result, t) == is_in_run(temperatures, is_tied, temperatures.size, t)
   }
 
+  claim are_apart(result)
+
   var pinches = List<Pinch>()
   for at, temperature in temperatures {
     // The pinches so far cover just the runs among the bends so far.
@@ -59,6 +68,11 @@ fn join_runs(temperatures: [Degrees], is_tied: [Bool]) -> List<Pinch> {
 
     invariant if at > 0 and is_tied[at - 1] {
       pinches.size > 0 and pinches[pinches.size - 1].high == temperatures[at - 1]
+    }
+
+    invariant are_apart(pinches)
+    invariant if pinches.size > 0 {
+      at > 0 and (is_tied[at - 1] or pinches[pinches.size - 1].high < temperatures[at - 1])
     }
 
     if not is_tied[at] { continue }

@@ -3,7 +3,7 @@ part proofs/study
 
 import ./curve { Curve }
 import ./flows { Plant }
-import ./pinches { Pinch, covers, find_pinches, is_pinched }
+import ./pinches { Pinch, are_apart, covers, find_pinches, is_pinched }
 import ./slide { Balance, adds_up, is_tight, keeps_gap }
 import ./units { Degrees, Gap }
 
@@ -20,6 +20,7 @@ pub type Study {
   claim every t: Degrees {
     covers(@pinches, t) == is_pinched(@hot, @cold, @gap, @balance.cooling, t)
   }
+  claim are_apart(@pinches)
 
 pub fn Study.new(plant: Plant, gap: Gap) -> Study {
   claim result.hot.flows == plant.hot and result.cold.flows == plant.cold and result.gap == gap
