@@ -27,8 +27,9 @@
 - If nothing can be recovered, the curves are drawn end to end and don't overlap. Their ends are a
   pinch only if they're exactly the gap apart.
 - Every pinch is marked, and tied ones are all listed. In a crowd, only those with room get a label.
-- The savings plot joins 251 evenly spaced gaps and the chosen one. It runs from 0 to where nothing is
-  recovered, or on to the chosen gap.
+- The savings plot joins 251 evenly spaced gaps, each rounded down to 0.01 °C, and the chosen one. It
+  runs from 0 to where nothing is recovered, or on to the chosen gap, but at least to 1 °C and at most
+  to the widest gap that's allowed.
 - Flows are named beside the curves only if there are at most 14. A name is cut at 40 columns, and
   the heading at 70.
 - `--out` replaces its file all at once, and refuses the file that's named as the input.

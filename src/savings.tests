@@ -19,3 +19,9 @@ test "the samples stop at the widest gap that's allowed" {
   samples = sample_savings(Study(Plant { hot: [wide], cold: [wide] }, 0))
   expect samples[samples.size - 1].gap == max_gap
 }
+
+test "the samples span a degree even if nothing can be recovered" {
+  samples = sample_savings(Study(Plant { hot: [flow(10, 20, 1)], cold: [flow(50, 80, 1)] }, 0))
+  expect samples.size == 101 and samples[100].gap == 1
+  expect samples.all(sample => sample.balance.recovered == 0)
+}
