@@ -1,8 +1,8 @@
 // A composite curve: several flows merged into one line of temperature against heat.
 part proofs/curve
 
-import ./flows { Flow }
-import ./units { Degrees, Heat, Rate, Temperature, heat_over }
+import ./flows { Flow, total_heat }
+import ./units { Degrees, Heat, Rate, Temperature, heat_over, is_in_reach, max_total_heat }
 
 // What a curve means: the heat that the flows carry at temperatures below `t`. Like the other spec
 // functions, it counts in the smallest units of each Decimal.
@@ -17,16 +17,12 @@ pub spec fn rate_above(flows: [Flow], t: Int) -> Int {
   flows.sum(flow => if flow.low.units <= t < flow.high.units { flow.rate.units } else { 0 })
 }
 
-// All the heat that the flows carry between their starts and their targets.
-pub spec fn total_heat(flows: [Flow]) -> Int {
-  flows.sum(flow => flow.rate.units * (flow.high.units - flow.low.units))
-}
-
 // A temperature at which a flow begins or ends. `heat` is all that's carried below it, and `rate`
 // is the heat per degree from here to the next corner, which is 0 if no flow is in that range.
 pub data Corner { temperature: Temperature, heat: Heat, rate: Rate }
 
 pub type Curve { pub readonly flows: List<Flow>, pub readonly corners: List<Corner> }
+  claim total_heat(@flows) <= max_total_heat.units
   claim @corners.size > 0
   claim every i in 0..@corners.size {
     every j in i + 1..@corners.size { @corners[i].temperature < @corners[j].temperature }
@@ -51,6 +47,7 @@ pub spec fn is_on_curve(corner: Corner, flows: [Flow]) -> Bool {
 // at its high end.
 pub fn Curve.new(flows: [Flow]) -> Curve {
   require flows.size > 0
+  proved require total_heat(flows) <= max_total_heat.units
   claim result.flows == flows
 
   changes = rate_changes(flows)
@@ -79,6 +76,10 @@ pub fn Curve.new(flows: [Flow]) -> Curve {
         is_straight(flows, last.temperature.units, temperature.units)
         rate_steps(flows, last.temperature.units, temperature.units)
       }
+
+      is_within_total(flows, temperature.units)
+      is_within_total(flows, last.temperature.units)
+      rates_are_within_total(flows, temperature.units)
     }
 
     last = Corner {
@@ -95,6 +96,7 @@ pub fn Curve.new(flows: [Flow]) -> Curve {
 
 // How much the total heat per degree rises at each temperature where a flow begins or ends.
 fn rate_changes(flows: [Flow]) -> Map<Temperature, Rate> {
+  proved require total_heat(flows) <= max_total_heat.units
   claim every flow in flows { result.has(flow.low) and result.has(flow.high) }
   claim every t, _ in result {
     any flow in flows { t == flow.low or t == flow.high }
@@ -109,6 +111,12 @@ fn rate_changes(flows: [Flow]) -> Map<Temperature, Rate> {
       (changes.get(t) else 0).units == rate_change(flows[..at], t.units)
     }
 
+    proof {
+      part_is_within_total(flows, at + 1)
+      rates_are_within_total(flows[..at + 1], flow.low.units)
+      rates_are_within_total(flows[..at + 1], flow.high.units)
+    }
+
     changes.get_or_insert(flow.low, 0) += flow.rate
     changes.get_or_insert(flow.high, 0) -= flow.rate
   }
@@ -117,6 +125,11 @@ fn rate_changes(flows: [Flow]) -> Map<Temperature, Rate> {
 }
 
 fn Corner.heat_at(self, temperature: Degrees) -> Heat {
+  proved require is_in_reach(temperature) and 0 <= @heat <= max_total_heat
+  proved require 0
+    <= @heat.units + @rate.units * (temperature.units - @temperature.units)
+    <= max_total_heat.units
+
   @heat + heat_over(@rate, temperature - @temperature)
 }
 
@@ -136,18 +149,27 @@ pub fn Curve.highest(self) -> Temperature {
 
 pub fn Curve.total(self) -> Heat {
   claim result.units == total_heat(@flows)
+  claim 0 < result <= max_total_heat
 
+  proof every_flow_counts(@flows, @lowest().units)
   @corners[@corners.size - 1].heat
 }
 
 // Returns the heat that's carried below a temperature, which may be beyond either end of the curve.
 pub fn Curve.heat_at(self, temperature: Degrees) -> Heat {
+  proved require is_in_reach(temperature)
   claim result.units == heat_below(@flows, temperature.units)
+  claim 0 <= result <= max_total_heat
 
   passed = @corners.partition_point(corner => corner.temperature <= temperature)
   if passed == 0 { return 0 }
 
   corner = @corners[passed - 1]
-  proof is_straight(@flows, corner.temperature.units, temperature.units)
+  proof {
+    is_straight(@flows, corner.temperature.units, temperature.units)
+    is_within_total(@flows, corner.temperature.units)
+    is_within_total(@flows, temperature.units)
+  }
+
   corner.heat_at(temperature)
 }

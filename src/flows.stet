@@ -28,11 +28,25 @@ InvalidFlows is Shown {
   }
 }
 
+// All the heat that the flows carry between their starts and their targets.
+pub spec fn total_heat(flows: [Flow]) -> Int {
+  flows.sum(flow => flow.rate.units * (flow.high.units - flow.low.units))
+}
+
+// The limit that keeps all of the later arithmetic from overflowing.
+pub spec fn is_within_limit(plant: Plant) -> Bool {
+  total_heat(plant.hot) + total_heat(plant.cold) <= max_total_heat.units
+}
+
 pub fn parse_plant(text: Str) -> Plant {
+  claim if succeeds { is_within_limit(result) }
+
   var rows = csv.reader(text, ',')
   columns = read_header(edit rows)
   var hot = List<Flow>(), cold = List<Flow>(), total: i128 = 0
   while next_filled_row(edit rows) {
+    invariant 0 <= total <= max_total_heat.units and total == total_heat(hot) + total_heat(cold)
+
     if rows.row.size != columns.count {
       fail csv.ParseError { line: rows.line, kind: :wrong_cell_count }
     }

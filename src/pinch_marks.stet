@@ -5,7 +5,7 @@ import ./pinches { Pinch }
 import ./report { cold_side, hot_side, pinch_name }
 import ./study { Study }
 import ./svg { Point, Rect, point }
-import ./units { Degrees }
+import ./units { Temperature }
 
 // The two ends of the gap, at one place on the heat axis.
 data Span { hot: Point, cold: Point }
@@ -51,10 +51,10 @@ fn is_free(box: Rect, area: Rect, taken: [Rect]) -> Bool {
 }
 
 // The ends of a long pinch, and the cold curve's corners between them.
-fn temperatures_along(study: Study, pinch: Pinch) -> List<Degrees> {
+fn temperatures_along(study: Study, pinch: Pinch) -> List<Temperature> {
   corners = study.cold.corners
   first = corners.partition_point(corner => corner.temperature <= pinch.low)
-  var temperatures: List<Degrees> = [pinch.low]
+  var temperatures: List<Temperature> = [pinch.low]
   for corner in corners[first..] {
     if corner.temperature >= pinch.high { break }
     temperatures.push(corner.temperature)
@@ -64,7 +64,7 @@ fn temperatures_along(study: Study, pinch: Pinch) -> List<Degrees> {
   temperatures
 }
 
-fn span_at(study: Study, plot: CurvesPlot, t: Degrees) -> Span {
+fn span_at(study: Study, plot: CurvesPlot, t: Temperature) -> Span {
   heat = study.balance.cooling + study.cold.heat_at(t)
   Span { hot: plot.at(heat, t + study.gap), cold: plot.at(heat, t) }
 }

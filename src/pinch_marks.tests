@@ -4,7 +4,7 @@ import ./picture {
   Panel, boxes, dots, follows, is_at, is_close, read_curves_panel, shapes, traces, writings,
 }
 import ./samples { ScaledPlant, Shape, flow }
-import ./units { figure }
+import ./units { Degrees, figure }
 import ./slide
 
 test "the pinches' marks, bands and labels are right for each shape of plant" {

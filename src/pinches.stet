@@ -3,11 +3,11 @@ part proofs/pinches
 
 import ./curve { Curve }
 import ./slide { bends, keeps_gap, surplus, surplus_at }
-import ./units { Degrees, Gap, Heat }
+import ./units { Degrees, Gap, Heat, Temperature }
 
 // The cold curve's temperatures along one pinch. They're equal for a single point, and differ where
 // the curves run side by side, or both skip a range that has no flow.
-pub data Pinch { low: Degrees, high: Degrees } where low <= high
+pub data Pinch { low: Temperature, high: Temperature } where low <= high
 
 pub spec fn covers(pinches: [Pinch], t: Degrees) -> Bool {
   any pinch in pinches { pinch.low <= t <= pinch.high }
@@ -53,6 +53,10 @@ pub fn find_pinches(hot: Curve, cold: Curve, gap: Gap, cooling: Heat) -> List<Pi
 fn join_runs(temperatures: [Degrees], is_tied: [Bool]) -> List<Pinch> {
   proved require is_tied.size == temperatures.size
   proved require every i in 1..temperatures.size { temperatures[i - 1] < temperatures[i] }
+  proved require every i, t in temperatures {
+    if is_tied[i] { Temperature.of(t) is not none }
+  }
+
   claim every t: Degrees {
     covers(result, t) == is_in_run(temperatures, is_tied, temperatures.size, t)
   }

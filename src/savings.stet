@@ -21,6 +21,8 @@ pub spec fn gap_at(widest: Gap, step: Int) -> Int { widest.units * step / 250 }
 
 // Slides the curves at evenly spaced gaps, and at the chosen one.
 pub fn sample_savings(study: Study) -> List<Sample> {
+  claim never panics
+  claim terminates
   claim every sample in result { is_true_sample(study, sample) }
 
   // The plot agrees with the main chart.

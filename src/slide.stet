@@ -2,9 +2,9 @@
 // right, by the heat that's left for outside cooling.
 part proofs/slide
 
-import ./curve { Curve, heat_below, total_heat }
-import ./flows { Flow }
-import ./units { Degrees, Gap, Heat }
+import ./curve { Curve, heat_below }
+import ./flows { Flow, total_heat }
+import ./units { Degrees, Gap, Heat, is_in_reach }
 
 pub data Balance { recovered: Heat, heating: Heat, cooling: Heat }
 
@@ -32,6 +32,8 @@ pub spec fn is_tight(hot: [Flow], cold: [Flow], gap: Gap, cooling: Heat) -> Bool
 }
 
 pub fn slide(hot: Curve, cold: Curve, gap: Gap) -> Balance {
+  claim never panics
+  claim terminates
   claim adds_up(result, hot.flows, cold.flows)
   claim keeps_gap(hot.flows, cold.flows, gap, result.cooling)
   claim is_tight(hot.flows, cold.flows, gap, result.cooling)
@@ -54,6 +56,7 @@ pub fn slide(hot: Curve, cold: Curve, gap: Gap) -> Balance {
 }
 
 pub fn surplus_at(hot: Curve, cold: Curve, gap: Gap, t: Degrees) -> Heat {
+  proved require is_in_reach(t) and t <= 1_000_000
   claim result.units == surplus(hot.flows, cold.flows, gap, t.units)
 
   hot.heat_at(t + gap) - cold.heat_at(t)
@@ -63,6 +66,7 @@ pub fn surplus_at(hot: Curve, cold: Curve, gap: Gap, t: Degrees) -> Heat {
 // the gap. The surplus is a straight line between them, so it can only peak at one of them.
 pub fn bends(hot: Curve, cold: Curve, gap: Gap) -> List<Degrees> {
   claim are_bends(result, hot.flows, cold.flows, gap)
+  claim every t in result { is_in_reach(t) and t <= 1_000_000 }
   claim result.has(hot.lowest() - gap) and result.has(hot.highest() - gap)
   claim result.has(cold.lowest()) and result.has(cold.highest())
 

@@ -2,7 +2,7 @@
 part proofs/study
 
 import ./curve { Curve }
-import ./flows { Plant }
+import ./flows { Plant, is_within_limit }
 import ./pinches { Pinch, are_apart, covers, find_pinches, is_pinched }
 import ./slide { Balance, adds_up, is_tight, keeps_gap }
 import ./units { Degrees, Gap }
@@ -23,6 +23,9 @@ pub type Study {
   claim are_apart(@pinches)
 
 pub fn Study.new(plant: Plant, gap: Gap) -> Study {
+  proved require is_within_limit(plant)
+  claim never panics
+  claim terminates
   claim result.hot.flows == plant.hot and result.cold.flows == plant.cold and result.gap == gap
 
   hot = Curve(plant.hot)

@@ -11,7 +11,14 @@ pub const max_gap: Degrees = 1_000_000
 pub type Gap = Degrees where 0 <= it <= max_gap, "has to be from 0 to 1,000,000"
 pub const max_total_heat: Heat = 1_000_000_000_000
 
-pub fn heat_over(rate: Rate, span: Degrees) -> Heat { Heat.units(rate.units * span.units) }
+// This covers any Temperature that's been moved up or down by a Gap.
+pub spec fn is_in_reach(t: Degrees) -> Bool { -2_000_000 <= t <= 2_000_000 }
+
+pub fn heat_over(rate: Rate, span: Degrees) -> Heat {
+  proved require -max_total_heat.units <= rate.units * span.units <= max_total_heat.units
+
+  Heat.units(rate.units * span.units)
+}
 
 // Writes a number in full, as in 1,234.5, so that the printed figures add up exactly too.
 pub fn figure<D: Decimal>(number: D) -> Text {

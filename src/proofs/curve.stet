@@ -61,3 +61,18 @@ pub proof fn every_flow_counts(flows: [Flow], t: Int) {
     is_within_total(flows[..flows.size - 1], t)
   }
 }
+
+// A flow spans at least one unit of temperature, so its rate is no more than its heat.
+proof fn rates_are_within_total(flows: [Flow], t: Int) {
+  claim 0 <= rate_above(flows, t) <= total_heat(flows)
+  claim -total_heat(flows) <= rate_change(flows, t) <= total_heat(flows)
+
+  if flows.size > 0 { rates_are_within_total(flows[..flows.size - 1], t) }
+}
+
+proof fn part_is_within_total(flows: [Flow], count: Int) {
+  require 0 <= count <= flows.size
+  claim total_heat(flows[..count]) <= total_heat(flows)
+
+  if count < flows.size { part_is_within_total(flows[..flows.size - 1], count) }
+}
