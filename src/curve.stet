@@ -2,7 +2,9 @@
 part proofs/curve
 
 import ./flows { Flow, total_heat }
-import ./units { Degrees, Heat, Rate, Temperature, heat_over, is_in_reach, max_total_heat }
+import ./units {
+  Degrees, Heat, Rate, Temperature, heat_over, is_amount, is_in_reach, max_total_heat,
+}
 
 // What a curve means: the heat that the flows carry at temperatures below `t`. Like the other spec
 // functions, it counts in the smallest units of each Decimal.
@@ -125,7 +127,7 @@ fn rate_changes(flows: [Flow]) -> Map<Temperature, Rate> {
 }
 
 fn Corner.heat_at(self, temperature: Degrees) -> Heat {
-  proved require is_in_reach(temperature) and 0 <= @heat <= max_total_heat
+  proved require is_in_reach(temperature) and is_amount(@heat)
   proved require 0
     <= @heat.units + @rate.units * (temperature.units - @temperature.units)
     <= max_total_heat.units
@@ -159,7 +161,7 @@ pub fn Curve.total(self) -> Heat {
 pub fn Curve.heat_at(self, temperature: Degrees) -> Heat {
   proved require is_in_reach(temperature)
   claim result.units == heat_below(@flows, temperature.units)
-  claim 0 <= result <= max_total_heat
+  claim is_amount(result)
 
   passed = @corners.partition_point(corner => corner.temperature <= temperature)
   if passed == 0 { return 0 }

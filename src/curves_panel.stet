@@ -4,7 +4,7 @@ import ./curve { Corner, Curve }
 import ./plot { Axis, Plot }
 import ./study { Study }
 import ./svg { Point, Rect, point }
-import ./units { Degrees, Heat, kilowatts }
+import ./units { Degrees, Heat, is_amount, kilowatts }
 
 pub type CurvesPlot = Plot<Heat, Degrees>
 
@@ -73,6 +73,8 @@ fn zones(study: Study, plot: CurvesPlot) -> Html {
 
 // `offset` is where the curve starts on the heat axis. A range with no flow in it is dotted.
 fn curve_lines(plot: CurvesPlot, curve: Curve, offset: Heat, side: Str) -> Html {
+  proved require is_amount(offset)
+
   var out: Html = "", run = List<Point>()
   for at, corner in curve.corners {
     here = place(plot, corner, offset)
@@ -91,6 +93,8 @@ fn curve_lines(plot: CurvesPlot, curve: Curve, offset: Heat, side: Str) -> Html 
 
 // Returns the part of a curve that's between two places on the heat axis.
 fn section(plot: CurvesPlot, curve: Curve, offset: Heat, from: Heat, to: Heat) -> List<Point> {
+  proved require is_amount(offset) and is_amount(from) and is_amount(to)
+
   var points = List<Point>()
   for at in 1..curve.corners.size {
     (a, b) = (curve.corners[at - 1], curve.corners[at])
@@ -109,5 +113,7 @@ fn section(plot: CurvesPlot, curve: Curve, offset: Heat, from: Heat, to: Heat) -
 }
 
 fn place(plot: CurvesPlot, corner: Corner, offset: Heat) -> Point {
+  proved require is_amount(offset) and is_amount(corner.heat)
+
   plot.at(offset + corner.heat, corner.temperature)
 }

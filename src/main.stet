@@ -1,4 +1,6 @@
 // The command line, and the files that it names.
+must only panic explicitly
+
 import cli
 import csv
 import io

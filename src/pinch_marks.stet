@@ -30,7 +30,7 @@ pub fn draw_pinches(study: Study, plot: CurvesPlot) -> Html {
     marks.add(mark(first))
     if pinch.high > pinch.low { marks.add(mark(last)) }
 
-    lines: List<Text> = [pinch_name(study, at), hot_side(pinch, study.gap), cold_side(pinch)]
+    lines = [pinch_name(study, at), hot_side(pinch, study.gap), cold_side(pinch)]
     widest = lines.map(line => svg.text_width(line, 13)).max() else panic("a label has lines")
     width = widest + 2 * label_padding
     var places = clear_placements(width, first, last)
@@ -117,7 +117,7 @@ fn placement(width: F64, from: Point, dx: F64, dy: F64, to_right: Bool) -> Place
   Placement { box: Rect { left, top, width, height: label_height }, leader: [from, corner] }
 }
 
-fn label(lines: [Text], place: Placement) -> Html {
+fn label(lines: [Text; 3], place: Placement) -> Html {
   box = place.box
   var out = svg.line("leader", place.leader)
   out.add(svg.rect("label", box))

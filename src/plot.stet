@@ -1,13 +1,17 @@
 // A rectangle with two axes, which turns a pair of quantities into a position.
 import markup
 import ./svg { Point, Rect, point }
-import ./units { figure }
+import ./units { figure, max_total_heat }
 
-pub data Axis<D: Decimal> { title: Text, low: D, high: D } where low.units < high.units
+// The heat axis is the longest, and holds at most both sides' heat.
+const max_units = 2 * max_total_heat.units
+
+pub data Axis<D: Decimal> { title: Text, low: D, high: D }
+  where -max_units <= low.units < high.units <= max_units
 
 // How far along the axis a value is, from 0 to 1.
 fn Axis.fraction(self, value: D) -> F64 {
-  F64(value.units - @low.units) / F64(@high.units - @low.units)
+  F64(i128(value.units) - @low.units) / F64(@high.units - @low.units)
 }
 
 const max_intervals = 8
@@ -21,8 +25,12 @@ fn Axis.ticks(self) -> List<D> {
 }
 
 fn round_step(least: Int) -> Int {
+  require least <= 2 * max_units / max_intervals
+
   var power = 1
   loop {
+    invariant 1 <= power <= max_units / 2
+
     for multiple in [1, 2, 5] {
       if multiple * power >= least { return multiple * power }
     }

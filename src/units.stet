@@ -11,6 +11,8 @@ pub const max_gap: Degrees = 1_000_000
 pub type Gap = Degrees where 0 <= it <= max_gap, "has to be from 0 to 1,000,000"
 pub const max_total_heat: Heat = 1_000_000_000_000
 
+pub spec fn is_amount(heat: Heat) -> Bool { 0 <= heat <= max_total_heat }
+
 // This covers any Temperature that's been moved up or down by a Gap.
 pub spec fn is_in_reach(t: Degrees) -> Bool { -2_000_000 <= t <= 2_000_000 }
 
