@@ -1,5 +1,5 @@
 // The command line, and the files that it names.
-must only panic explicitly
+must not panic
 
 import cli
 import csv
