@@ -169,7 +169,6 @@ pub fn Curve.heat_at(self, temperature: Degrees) -> Heat {
   corner = @corners[passed - 1]
   proof {
     is_straight(@flows, corner.temperature.units, temperature.units)
-    is_within_total(@flows, corner.temperature.units)
     is_within_total(@flows, temperature.units)
   }
 

@@ -74,6 +74,7 @@ fn join_runs(temperatures: [Degrees], is_tied: [Bool]) -> List<Pinch> {
       pinches.size > 0 and pinches[pinches.size - 1].high == temperatures[at - 1]
     }
 
+    // A new pinch only starts after a bend that isn't tied, which keeps it apart from the last.
     invariant are_apart(pinches)
     invariant if pinches.size > 0 {
       at > 0 and (is_tied[at - 1] or pinches[pinches.size - 1].high < temperatures[at - 1])

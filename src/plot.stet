@@ -29,8 +29,6 @@ fn round_step(least: Int) -> Int {
 
   var power = 1
   loop {
-    invariant 1 <= power <= max_units / 2
-
     for multiple in [1, 2, 5] {
       if multiple * power >= least { return multiple * power }
     }

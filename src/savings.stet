@@ -59,14 +59,6 @@ pub fn sample_savings(study: Study) -> List<Sample> {
 
     prove every sample in samples {
       if sample.gap == study.gap { sample.balance == study.balance }
-    } by {
-      agrees_with_the_study(study, sample)
-    }
-
-    prove every step in 0..=steps {
-      any sample in samples { sample.gap.units == gap_at(widest, step) }
-    } by {
-      prove any gap in gaps { gap.units == gap_at(widest, step) }
     }
 
     slide.when_heat_is_recovered(study.hot, study.cold, widest, samples[samples.size - 1].balance)

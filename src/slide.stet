@@ -129,14 +129,13 @@ pub proof fn when_heat_is_recovered(hot: Curve, cold: Curve, gap: Gap, balance: 
     prove every t: Degrees {
       surplus(hot.flows, cold.flows, gap, t.units) < total_heat(hot.flows)
     } by {
+      // Either some hot flow is still above `t + gap`, or some cold flow is already below `t`.
       curve.every_flow_counts(hot.flows, t.units + gap.units)
       curve.every_flow_counts(cold.flows, t.units)
-      curve.is_within_total(hot.flows, t.units + gap.units)
-      curve.is_within_total(cold.flows, t.units)
     }
   } else {
+    // At the bottom of the cold curve, all of the hot flows' heat is already surplus.
     curve.above_every_flow(hot.flows, bottom.units + gap.units)
     curve.below_every_flow(cold.flows, bottom.units)
-    prove surplus(hot.flows, cold.flows, gap, bottom.units) == total_heat(hot.flows)
   }
 }

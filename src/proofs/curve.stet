@@ -56,10 +56,7 @@ pub proof fn every_flow_counts(flows: [Flow], t: Int) {
   claim if any flow in flows { flow.low.units < t } { heat_below(flows, t) > 0 }
   claim if any flow in flows { t < flow.high.units } { heat_below(flows, t) < total_heat(flows) }
 
-  if flows.size > 0 {
-    every_flow_counts(flows[..flows.size - 1], t)
-    is_within_total(flows[..flows.size - 1], t)
-  }
+  if flows.size > 0 { every_flow_counts(flows[..flows.size - 1], t) }
 }
 
 // A flow spans at least one unit of temperature, so its rate is no more than its heat.

@@ -10,9 +10,3 @@ proof fn saves_no_more(study: Study, narrow: Sample, wide: Sample) {
     slide.surplus(hot, cold, narrow.gap, t.units) <= slide.surplus(hot, cold, wide.gap, t.units)
   }
 }
-
-// Only one balance keeps a gap tightly.
-proof fn agrees_with_the_study(study: Study, sample: Sample) {
-  require is_true_sample(study, sample), sample.gap == study.gap
-  claim sample.balance == study.balance
-}

@@ -42,6 +42,5 @@ proof fn too_cool_without_a_pinch(study: Study) {
   if study.hot.highest() - bottom == study.gap {
     curve.below_every_flow(study.cold.flows, bottom.units)
     curve.above_every_flow(study.hot.flows, bottom.units + study.gap.units)
-    prove is_pinched(study.hot, study.cold, study.gap, study.balance.cooling, bottom)
   }
 }
