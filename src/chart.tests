@@ -231,6 +231,28 @@ test "every line has a stroke, and every shape a fill" {
   expect picture.lines().any(rule => rule.contains(".skipped \{") and rule.contains("dasharray"))
 }
 
+test "nothing is drawn over a pinch's mark, and nothing but a label over the curves" {
+  picture = chart(Shape.bent_pinch.study(), "")
+  layers = ["paper", "zone", "shading", "pinch-band", "curve", "label", "pinch-dot"]
+  drawn = picture.lines()
+    .filter(line => line.contains(" class='"))
+    .filter_map(element => { layers.find(attribute(element, "class").cut(' ').0) })
+
+  expect drawn.is_sorted() and Set.of(drawn).size == layers.size
+}
+
+test "the hot side is red and the cold side is blue, and the tints can be seen through" {
+  picture = chart(Shape.textbook.study(), "")
+  for (side, color) in [("hot", "#d03b23"), ("cold", "#1f66b5")] {
+    expect picture.contains("polyline.{side} \{ stroke: {color} }")
+    expect picture.contains("text.{side} \{ fill: {color} }")
+  }
+
+  for tint in ["zone", "shading", "pinch-band", "savings-area"] {
+    expect picture.lines().any(rule => rule.contains(".{tint} \{") and rule.contains("opacity: 0."))
+  }
+}
+
 test "a title or a flow's name can't add markup" {
   name = "</title><script>\u{1}&"
   plant = Plant { hot: [Flow { ..flow(50, 90, 1), name }], cold: [flow(20, 60, 1)] }

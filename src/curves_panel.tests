@@ -17,6 +17,7 @@ fn expect_true_panel(study: Study) {
   Balance { recovered, heating, cooling } = study.balance
   expect_curve(drawn, panel, "hot", study.hot, 0)
   expect_curve(drawn, panel, "cold", study.cold, cooling)
+  expect_shading(drawn, panel, study)
   expect_zone(drawn, panel, "cooling", "Outside cooling", 0, cooling)
   expect_zone(drawn, panel, "recovered", "Heat recovered", cooling, recovered)
   expect_zone(drawn, panel, "heating", "Outside heating", cooling + recovered, heating)
@@ -43,6 +44,38 @@ fn segment_ends(lines: [List<Point>]) -> List<Point> {
   }
 
   ends
+}
+
+// The outline goes along the hot curve where they overlap, and comes back along the cold one.
+fn expect_shading(drawn: Str, panel: Panel, study: Study) {
+  Balance { recovered, cooling, .. } = study.balance
+  if recovered == 0 {
+    expect shapes(drawn, "shading").is_empty()
+    return
+  }
+
+  above = curve_between(panel, study.hot, 0, cooling, cooling + recovered)
+  below = curve_between(panel, study.cold, cooling, 0, recovered)
+  expect shapes(drawn, "shading") is [outline] and follows(outline, above + below.reversed())
+}
+
+// `from` and `to` are in the curve's own heat, before it's slid along by `offset`.
+fn curve_between(panel: Panel, curve: Curve, offset: Heat, from: Heat, to: Heat) -> List<Point> {
+  first = curve.corners.last_where(corner => corner.heat <= from) else panic("a curve starts at 0")
+  last = curve.corners.last_where(corner => corner.heat < to) else panic("a curve starts at 0")
+  var points: List<Point> = [point_after(panel, first, offset, from)]
+  for corner in curve.corners {
+    if from < corner.heat < to {
+      points.push(panel.at(offset + corner.heat, corner.temperature))
+    }
+  }
+
+  points + [point_after(panel, last, offset, to)]
+}
+
+fn point_after(panel: Panel, corner: Corner, offset: Heat, heat: Heat) -> Point {
+  temperature = F64(corner.temperature) + F64(heat - corner.heat) / F64(corner.rate)
+  point(panel.x.pixel(F64(offset + heat)), panel.y.pixel(temperature))
 }
 
 // The tint and the bar above it span the zone's heat, and its amount is written under its name.

@@ -53,6 +53,7 @@ test "without --report, the output is the chart" with scenarios {
 test "the gap is chosen by --gap" with scenarios {
   with_tool(() => {
     expect run_command("in.csv --report --gap 20.5").stdout.contains("Outside heating:  67.25 kW")
+    expect run_command("in.csv --gap 20.5").stdout.contains(">402.75 kW at 20.5 °C<")
     for gap in ["-1", "0.001", "wide", "1000000.01"] {
       result = run_command("in.csv --gap {gap}")
       expect result.exit_code == 2 and result.stdout == "" and result.stderr.contains("--gap")

@@ -99,7 +99,9 @@ fn expect_labels(drawn: Str, panel: Panel, study: Study) {
     expect hot[at].words == "{in_words(pinch.low + study.gap, pinch.high + study.gap)} hot"
     expect cold[at].words == "{in_words(pinch.low, pinch.high)} cold"
     expect box.top < names[at].at.y < hot[at].at.y < cold[at].at.y < box.bottom()
-    expect [names[at], hot[at], cold[at]].all(line => box.left < line.at.x < box.left + 20)
+    for line in [names[at], hot[at], cold[at]] {
+      expect box.left < line.at.x and line.at.x + svg.text_width(line.words, 13) < box.right()
+    }
 
     [from, to] = leaders[at] else panic("a leader is straight")
     expect marked_points(panel, study, pinch).any(mark => is_at(from, mark))
