@@ -82,6 +82,14 @@ test "the list of flows is never overwritten" with scenarios {
   })
 }
 
+test "the list of flows isn't overwritten when it comes by standard input" with scenarios {
+  with_tool(() => {
+    expect run_command("-o in.csv", input: textbook)
+      == refusal(2, "--out would overwrite the list of flows")
+    expect read_file("in.csv") == textbook
+  })
+}
+
 test "whatever fails, a saved file is the old one or the new one" with scenarios {
   with_tool(() => {
     write_file("out", "old")
