@@ -32,4 +32,5 @@
   to the widest gap that's allowed.
 - Flows are named beside the curves only if there are at most 14. A name is cut at 40 columns, and
   the heading at 70.
-- `--out` replaces its file all at once, and refuses the file that's named as the input.
+- `--out` replaces its file all at once. It refuses a file that holds exactly the list of flows that
+  was read, whether that came by name or by standard input. So it refuses an exact copy too.

@@ -34,7 +34,10 @@ table Stage     | exit_code: u8 {
 type Failure { stage: Stage, message: Text }
 
 fn run(options: Options) {
-  bytes = read_input(options) catch io.Error(e) { fail Failure { stage: :reading, message: "{e}" } }
+  bytes = io.reader_or_stdin(options.file?.path()).read_all() catch e {
+    fail Failure { stage: :reading, message: "{e}" }
+  }
+
   text = bytes.utf8()
     else fail Failure { stage: :invalid_flows, message: "the flows aren't UTF-8 text" }
   plant = parse_plant(text) catch e {
@@ -46,6 +49,8 @@ fn run(options: Options) {
     fail Failure { stage: :invalid_flows, message }
   }
 
+  if options.out is some(out) { refuse_to_overwrite(out.path(), bytes) }
+
   study = Study(plant, options.gap)
   output = if options.report { report.report(study) } else { chart.chart(study, options.title) }
   io.save_or_print(options.out?.path(), add => add(output)) catch e {
@@ -53,14 +58,18 @@ fn run(options: Options) {
   }
 }
 
-fn read_input(options: Options) -> List<u8> {
-  if options.file is some(file)
-      and options.out is some(out)
-      and io.is_same_file(file.path(), out.path()) {
-    fail Failure { stage: :reading, message: "--out would overwrite the list of flows" }
+// This goes by what the file holds, since nothing says which file a pipe's bytes came from.
+fn refuse_to_overwrite(out: Path, input: [u8]) {
+  holds_input = (io.stat(out) is some(stat)
+      and stat.kind is :file
+      and stat.size == input.size
+      and io.read(out) == input) catch e {
+    fail Failure { stage: :writing, message: "{e}" }
   }
 
-  io.reader_or_stdin(options.file?.path()).read_all()
+  if holds_input {
+    fail Failure { stage: :reading, message: "--out would overwrite the list of flows" }
+  }
 }
 
 fn main() -> u8 {
