@@ -41,6 +41,47 @@ test "a long pinch's band follows the curves around their corners" {
   expect shapes(drawn, "pinch-band") is [band] and traces(band, above + below.reversed())
 }
 
+test "the label of a pinch at the plot's edge doesn't hide the hot curve" {
+  drawn = chart(Study(Plant { hot: [flow(90, 100, 1)], cold: [flow(70, 90, 3)] }, 20), "")
+  expect boxes(drawn, "label") is [box]
+    and not shapes(drawn, "curve hot").any(line => passes_under(line, box))
+}
+
+test "one pinch's dot isn't in another's label" {
+  hot = [flow(0, 30, 1), flow(110, 160, 2)]
+  cold = [flow(10, 20, 2), flow(60, 70, 3), flow(60, 80, 1), flow(80, 120, 3)]
+  drawn = chart(Study(Plant { hot, cold }, 0), "")
+  labels = boxes(drawn, "label")
+  expect labels.size == 2
+  expect not labels.any(box => dots(drawn, "pinch-dot").any(dot => is_under(dot, box)))
+}
+
+test "two pinches in a corner of the plot both have labels" {
+  hot = [flow(130, 170, 2), flow(110, 150, 1), flow(80, 140, 2), flow(90, 150, 1)]
+  cold = [flow(50, 60, 1), flow(40, 70, 3), flow(110, 170, 1), flow(130, 150, 2)]
+  drawn = chart(Study(Plant { hot, cold }, 10), "")
+  expect writings(drawn, "pinch-name").map(name => name.words) == ["Pinch 1", "Pinch 2"]
+}
+
+// A leader ends on its label's edge, so the edge doesn't count.
+fn is_under(at: Point, box: Rect) -> Bool {
+  box.left + 0.1 < at.x < box.right() - 0.1 and box.top + 0.1 < at.y < box.bottom() - 0.1
+}
+
+// Walks along the line, about two pixels at a time.
+fn passes_under(line: [Point], box: Rect) -> Bool {
+  for at in 1..line.size {
+    (a, b) = (line[at - 1], line[at])
+    steps = ((b.x - a.x).abs() + (b.y - a.y).abs()).to_int_clamped(0, 2000) / 2 + 1
+    for step in 0..=steps {
+      part = F64(step) / F64(steps)
+      if is_under(point(a.x + (b.x - a.x) * part, a.y + (b.y - a.y) * part), box) { return true }
+    }
+  }
+
+  false
+}
+
 fn expect_true_pinches(study: Study) {
   drawn = chart(study, "")
   panel = read_curves_panel(drawn)
