@@ -63,6 +63,12 @@ test "two pinches in a corner of the plot both have labels" {
   expect writings(drawn, "pinch-name").map(name => name.words) == ["Pinch 1", "Pinch 2"]
 }
 
+test "a pinch is labeled even if its marks leave no room" {
+  hot = flow(500_400.01, 500_420.01, 1)
+  cold = flow(500_290.01, 500_310.01, 1)
+  expect_true_pinches(Study(Plant { hot: [hot], cold: [cold] }, 120))
+}
+
 // A leader ends on its label's edge, so the edge doesn't count.
 fn is_under(at: Point, box: Rect) -> Bool {
   box.left + 0.1 < at.x < box.right() - 0.1 and box.top + 0.1 < at.y < box.bottom() - 0.1
@@ -88,6 +94,7 @@ fn expect_true_pinches(study: Study) {
   expect_marks(drawn, panel, study)
   expect_bands(drawn, panel, study)
   expect_labels(drawn, panel, study)
+  expect_labels_use_the_room(drawn, panel, study)
 }
 
 // The cold end of the gap and then the hot one. They're found from the hot curve, where the drawing
@@ -150,6 +157,44 @@ fn expect_labels(drawn: Str, panel: Panel, study: Study) {
     expect is_close(to.y, box.top) or is_close(to.y, box.bottom())
     expect panel.area.contains(box)
   }
+}
+
+const widest_label = 280.0
+
+// Nothing is under a label, and a few pinches all have one, unless the plot has no room.
+fn expect_labels_use_the_room(drawn: Str, panel: Panel, study: Study) {
+  lines = ["curve hot", "curve cold", "skipped hot", "skipped cold", "pinch", "leader"].flat_map(
+    class => shapes(drawn, class)
+  )
+  labels = boxes(drawn, "label")
+  if labels.size < study.pinches.size <= 6 {
+    expect not has_room(panel.area, widest_label, lines, labels)
+  }
+
+  marks = dots(drawn, "pinch-dot")
+    .map(dot => Rect { left: dot.x - 4, top: dot.y - 4, width: 8, height: 8 })
+  for at, box in labels {
+    if not is_bare(box, lines, marks + labels[..at]) {
+      expect labels.size == 1 and not has_room(panel.area, box.width, lines, [])
+    }
+  }
+}
+
+fn is_bare(box: Rect, lines: [List<Point>], others: [Rect]) -> Bool {
+  not others.any(other => other.overlaps(box)) and not lines.any(line => passes_under(line, box))
+}
+
+// Whether a label of this width would fit anywhere, with 15 px to spare on each side.
+fn has_room(area: Rect, width: F64, lines: [List<Point>], others: [Rect]) -> Bool {
+  for across in 0..75 {
+    for down in 0..44 {
+      (left, top) = (area.left + 10 * F64(across), area.top + 10 * F64(down))
+      box = Rect { left, top, width: width + 30, height: 90 }
+      if area.contains(box) and is_bare(box, lines, others) { return true }
+    }
+  }
+
+  false
 }
 
 fn in_words(low: Degrees, high: Degrees) -> Text {
