@@ -26,7 +26,10 @@
 - Curves that stay exactly the gap apart for a stretch have one pinch there, marked at both ends.
 - If nothing can be recovered, the curves are drawn end to end and don't overlap. Their ends are a
   pinch only if they're exactly the gap apart.
-- Every pinch is marked, and tied ones are all listed. In a crowd, only those with room get a label.
+- Every pinch is marked, and tied ones are all listed. A label goes where it hides no curve or mark,
+  and is left out if a straight line can't reach such a place. Among more than six pinches, the place
+  has to be close by, except for the first and last. If that would leave no label at all, one is drawn
+  over the lines.
 - The savings plot joins 251 evenly spaced gaps, each rounded down to 0.01 °C, and the chosen one. It
   runs from 0 to where nothing is recovered, or on to the chosen gap, but at least to 1 °C and at most
   to the widest gap that's allowed.

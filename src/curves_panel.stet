@@ -3,7 +3,7 @@ import markup
 import ./curve { Corner, Curve }
 import ./plot { Axis, Plot }
 import ./study { Study }
-import ./svg { Point, Rect, point }
+import ./svg { Point, Rect, Segment, point }
 import ./units { Degrees, Heat, is_amount, kilowatts }
 
 pub type CurvesPlot = Plot<Heat, Degrees>
@@ -41,6 +41,25 @@ pub fn draw_curves(study: Study, plot: CurvesPlot) -> Html {
   var out = curve_lines(plot, study.hot, 0, "hot")
   out.add(curve_lines(plot, study.cold, study.balance.cooling, "cold"))
   out
+}
+
+// Every straight piece of both curves, whether it's solid or dotted.
+pub fn curve_segments(study: Study, plot: CurvesPlot) -> List<Segment> {
+  segments(plot, study.hot, 0) + segments(plot, study.cold, study.balance.cooling)
+}
+
+fn segments(plot: CurvesPlot, curve: Curve, offset: Heat) -> List<Segment> {
+  proved require is_amount(offset)
+
+  var pieces = List<Segment>()
+  for at in 1..curve.corners.size {
+    pieces.push([
+      place(plot, curve.corners[at - 1], offset),
+      place(plot, curve.corners[at], offset),
+    ])
+  }
+
+  pieces
 }
 
 // Tints the three parts of the heat axis, and gives their amounts above the plot. The labels have

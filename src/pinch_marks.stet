@@ -1,10 +1,10 @@
 // Marks each pinch on the main panel, and labels those that there's room for.
 import markup
-import ./curves_panel { CurvesPlot }
+import ./curves_panel { CurvesPlot, curve_segments }
 import ./pinches { Pinch }
 import ./report { cold_side, hot_side, pinch_name }
 import ./study { Study }
-import ./svg { Point, Rect, point }
+import ./svg { Point, Rect, Segment, point }
 import ./units { Temperature }
 
 // The two ends of the gap, at one place on the heat axis.
@@ -23,20 +23,36 @@ pub fn draw_pinch_bands(study: Study, plot: CurvesPlot) -> Html {
   out
 }
 
-pub fn draw_pinches(study: Study, plot: CurvesPlot) -> Html {
-  var marks: Html = "", labels: Html = "", taken = List<Rect>()
-  for at, pinch in study.pinches {
-    (first, last) = (span_at(study, plot, pinch.low), span_at(study, plot, pinch.high))
-    marks.add(mark(first))
-    if pinch.high > pinch.low { marks.add(mark(last)) }
+// More pinches than this are a crowd, where only the first and last get a label that's far away.
+const few_pinches = 6
 
+pub fn draw_pinches(study: Study, plot: CurvesPlot) -> Html {
+  var marks: Html = "", drawn = curve_segments(study, plot)
+  for pinch in study.pinches {
+    for span in marked_spans(study, plot, pinch) {
+      marks.add(mark(span))
+      drawn.push([span.cold, span.hot])
+    }
+  }
+
+  var labels: Html = "", taken = List<Placement>()
+  for at, pinch in study.pinches {
     lines = [pinch_name(study, at), hot_side(pinch, study.gap), cold_side(pinch)]
     widest = lines.map(line => svg.text_width(line, 13)).max() else panic("a label has lines")
     width = widest + 2 * label_padding
-    var places = clear_placements(width, first, last)
-    if at == 0 or at == study.pinches.size - 1 { places += edge_placements(width, first, last) }
-    if places.first_where(place => is_free(place.box, plot.area, taken)) is some(place) {
-      taken.push(place.box)
+    spans = marked_spans(study, plot, pinch)
+    is_last = at == study.pinches.size - 1
+    var places = near_placements(width, spans).filter(place => is_free(place, plot.area, taken))
+    if places.is_empty() and (study.pinches.size <= few_pinches or at == 0 or is_last) {
+      places =
+        all_placements(width, spans, plot.area).filter(place => is_free(place, plot.area, taken))
+    }
+
+    // A label that hides part of a line is better than a chart with no label at all.
+    is_needed = is_last and taken.is_empty()
+    last_resort = if is_needed { places.first() } else { none }
+    if (places.first_where(place => is_clear(place.box, drawn)) else last_resort) is some(place) {
+      taken.push(place)
       labels.add(label(lines, place))
     }
   }
@@ -44,10 +60,6 @@ pub fn draw_pinches(study: Study, plot: CurvesPlot) -> Html {
   // The marks go on top, so that no label can hide one.
   labels.add(marks)
   labels
-}
-
-fn is_free(box: Rect, area: Rect, taken: [Rect]) -> Bool {
-  area.contains(box) and not taken.any(other => other.overlaps(box))
 }
 
 // The ends of a long pinch, and the cold curve's corners between them.
@@ -62,6 +74,13 @@ fn temperatures_along(study: Study, pinch: Pinch) -> List<Temperature> {
 
   temperatures.push(pinch.high)
   temperatures
+}
+
+// A long pinch is marked at both ends.
+fn marked_spans(study: Study, plot: CurvesPlot, pinch: Pinch) -> List<Span> {
+  var spans: List<Span> = [span_at(study, plot, pinch.low)]
+  if pinch.high > pinch.low { spans.push(span_at(study, plot, pinch.high)) }
+  spans
 }
 
 fn span_at(study: Study, plot: CurvesPlot, t: Temperature) -> Span {
@@ -79,15 +98,15 @@ const label_height = 60.0
 const label_padding = 9.0
 
 // A label's box, and the line from the pinch to one of its corners.
-data Placement { box: Rect, leader: [Point; 2] }
+data Placement { box: Rect, leader: Segment }
 
 // Returns the places where a label of this width could go, best first. Both curves only rise, so
 // neither passes below and to the right of a point on the cold one, or above and to the left of a
 // point on the hot one.
-fn clear_placements(width: F64, first: Span, last: Span) -> List<Placement> {
+fn near_placements(width: F64, spans: [Span]) -> List<Placement> {
   var places = List<Placement>()
   for (dx, dy) in [(22.0, 22.0), (130.0, 6.0), (6.0, 6.0)] {
-    for span in [first, last] {
+    for span in spans {
       places.push(placement(width, span.cold, dx, dy, to_right: true))
       places.push(placement(width, span.hot, -dx, -dy, to_right: false))
     }
@@ -96,18 +115,41 @@ fn clear_placements(width: F64, first: Span, last: Span) -> List<Placement> {
   places
 }
 
-// The first and last pinches may be in a corner of the plot, where a label has to risk covering
-// part of a curve. One of these places is always inside the plot.
-fn edge_placements(width: F64, first: Span, last: Span) -> List<Placement> {
+const search_step = 10.0
+
+// Returns places all over the plot that leave the pinch's own dots in view, nearest first.
+fn all_placements(width: F64, spans: [Span], area: Rect) -> List<Placement> {
+  ends = spans.flat_map(span => [span.cold, span.hot])
   var places = List<Placement>()
-  for dy in [110.0, 22.0] {
-    places.push(placement(width, first.hot, 6, -dy, to_right: true))
-    places.push(placement(width, last.cold, -6, dy, to_right: false))
+  for across in 0..(area.width / search_step).to_int_clamped(0, 1000) {
+    for down in 0..(area.height / search_step).to_int_clamped(0, 1000) {
+      left = area.left + search_step * (F64(across) + 0.5)
+      top = area.top + search_step * (F64(down) + 0.5)
+      box = Rect { left, top, width, height: label_height }
+      if not is_clear(box, ends.map(end => [end, end])) { continue }
+      for end in ends {
+        places.push(Placement { box, leader: [end, box.nearest_corner(end)] })
+      }
+    }
   }
 
-  places.push(placement(width, first.hot, 22, 6, to_right: true))
-  places.push(placement(width, last.cold, -22, -6, to_right: false))
-  places
+  places.sorted_by(place => {
+    [from, to] = place.leader
+    (to.x - from.x).hypot(to.y - from.y)
+  })
+}
+
+// The box is in the plot, and neither it nor its leader meets another label.
+fn is_free(place: Placement, area: Rect, taken: [Placement]) -> Bool {
+  area.contains(place.box) and not taken.any(other => {
+    other.box.overlaps(place.box) or other.box.meets(place.leader) or place.box.meets(other.leader)
+  })
+}
+
+// The margin is for a mark's dots, and the thickness of a curve.
+fn is_clear(box: Rect, drawn: [Segment]) -> Bool {
+  with_margin = box.grown(5)
+  not drawn.any(segment => with_margin.meets(segment))
 }
 
 fn placement(width: F64, from: Point, dx: F64, dy: F64, to_right: Bool) -> Placement {

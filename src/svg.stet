@@ -1,10 +1,12 @@
 // The few SVG shapes that the chart is made of. Their looks come from the classes in style.html.
+import arrays
 import markup
 import unicode
 
 // Positions are in pixels, from the top left.
 pub data Point { x: F64, y: F64 }
 pub data Rect { left: F64, top: F64, width: F64, height: F64 }
+pub type Segment = [Point; 2]
 
 pub fn point(x: F64, y: F64) -> Point { Point { x, y } }
 
@@ -23,6 +25,38 @@ pub fn Rect.overlaps(self, other: Rect) -> Bool {
     and other.left < @right()
     and @top < other.bottom()
     and other.top < @bottom()
+}
+
+pub fn Rect.grown(self, margin: F64) -> Rect {
+  Rect {
+    left: @left - margin,
+    top: @top - margin,
+    width: @width + 2 * margin,
+    height: @height + 2 * margin,
+  }
+}
+
+pub fn Rect.nearest_corner(self, to: Point) -> Point {
+  x = if to.x < @left + @width / 2 { @left } else { @right() }
+  y = if to.y < @top + @height / 2 { @top } else { @bottom() }
+  point(x, y)
+}
+
+// A segment goes through a rectangle if their bounds overlap, and it has corners on both sides.
+pub fn Rect.meets(self, segment: Segment) -> Bool {
+  [a, b] = segment
+  (dx, dy) = (b.x - a.x, b.y - a.y)
+  bounds = Rect { left: min(a.x, b.x), top: min(a.y, b.y), width: dx.abs(), height: dy.abs() }
+  if not @overlaps(bounds) { return false }
+
+  corners = [
+    point(@left, @top),
+    point(@right(), @top),
+    point(@left, @bottom()),
+    point(@right(), @bottom()),
+  ]
+  sides = arrays.map(corners, corner => dx * (corner.y - a.y) - dy * (corner.x - a.x))
+  sides.any(side => side <= 0) and sides.any(side => side >= 0)
 }
 
 pub type Anchor = start | middle | end
