@@ -1,6 +1,6 @@
 // These tests read the shapes back from the SVG, and measure them.
 import ./flows { Flow, Plant }
-import ./picture { attribute, boxes, elements, number, shapes, writings }
+import ./picture { attribute, boxes, elements, font_sizes, number, real_width, shapes, writings }
 import ./samples { Shape, SmallFlows, Step, flow, flows_of, textbook_plant }
 import ./svg { Point }
 import ./units { Degrees, Gap, Heat }
@@ -78,6 +78,18 @@ test "the heading is cut at 70 columns" {
   study = Shape.textbook.study()
   expect words_of(chart(study, "a".repeat(70)), "title") == ["a".repeat(70)]
   expect words_of(chart(study, "a".repeat(71)), "title") == ["a".repeat(69) + "…"]
+}
+
+test "a long heading in capitals stays on the page" {
+  expect_heading_fits("WAREHOUSE AND MOULD ROOM WASTE HEAT, SUMMER MAXIMUM, DOWNDRAUGHT KILN2")
+}
+
+fn expect_heading_fits(title: Str) {
+  picture = chart(Shape.textbook.study(), title)
+  [heading] = writings(picture, "title") else panic("there's one heading")
+  size = font_sizes(picture, "title")[0]
+  expect size >= 15
+  expect heading.at.x + real_width(heading.words, size) <= boxes(picture, "paper")[0].right()
 }
 
 test "as drawn, the curves keep the gap, and the shading is just what's between them" (

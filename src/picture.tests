@@ -62,6 +62,42 @@ pub fn writings(picture: Str, class: Str) -> List<Writing> {
   })
 }
 
+// The size that each text of a class is drawn at. Its own style comes before its class's rule.
+pub fn font_sizes(picture: Str, class: Str) -> List<F64> {
+  elements(picture, class).map(element => {
+    rule = picture.lines().first_where(line => line.contains(".{class} \{")) else ""
+    (_, some(rest)) = "{element}{rule}".cut_text("font-size: ") else panic("text has a size")
+    number(rest.cut('p').0)
+  })
+}
+
+// The widths of Helvetica Bold in hundredths of an em, rounded up, as a browser measures them.
+pub const glyph_widths: List<(Text, Int)> = [
+  (" ,./Iijl", 28),
+  ("!()-:;ft", 34),
+  ("r", 39),
+  ("z", 50),
+  ("#0123456789J_aceksvxyé", 56),
+  ("?FLTZbdghnopquß", 62),
+  ("EPSVXY", 67),
+  ("ABCDHKNRU", 73),
+  ("GOQwÖ", 78),
+  ("M", 84),
+  ("%m", 89),
+  ("WЖ", 95),
+  ("@", 98),
+  ("Æ—…窯", 100),
+]
+
+// How long some words are in the widest font that the chart asks for.
+pub fn real_width(words: Str, font_size: F64) -> F64 {
+  hundredths = words.char_list().sum(char => {
+    (glyph_widths.first_where(row => row.0.contains("{char}")) else panic("it was measured")).1
+  })
+
+  F64(hundredths) / 100 * font_size
+}
+
 // Positions are rounded to 0.01 px, and a scale magnifies that beyond its first and last numbers.
 pub fn is_close(a: F64, b: F64) -> Bool { (a - b).abs() < 0.05 }
 

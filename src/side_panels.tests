@@ -1,6 +1,8 @@
 import ./chart { chart }
 import ./flows { Plant }
-import ./picture { Writing, boxes, follows, is_close, read_curves_panel, shapes, writings }
+import ./picture {
+  Writing, boxes, follows, font_sizes, is_close, read_curves_panel, real_width, shapes, writings,
+}
 import ./samples { ScaledPlant, Shape, flow }
 import ./units { Degrees }
 
@@ -73,6 +75,24 @@ test "a name is cut at 40 columns" {
   cold = Flow { ..flow(20, 60, 1), name: "b".repeat(41) }
   expect names(chart(Study(Plant { hot: [hot], cold: [cold] }, 10), "")).map(name => name.words)
     == [hot.name, "b".repeat(39) + "…"]
+}
+
+test "a long name in capitals doesn't run into the key" {
+  expect_names_fit("DOWNDRAUGHT KILN COMBUSTION WARM AIR NO2")
+}
+
+// The flows are at the very top and bottom, where a name has least room.
+fn expect_names_fit(name: Str) {
+  (hot, cold) = (Flow { ..flow(299, 300, 1), name }, Flow { ..flow(20, 21, 1), name })
+  drawn = chart(Study(Plant { hot: [hot], cold: [cold] }, 10), "")
+  area = read_curves_panel(drawn).area
+  sizes = font_sizes(drawn, "tick")
+  for at, text in writings(drawn, "tick") {
+    if text.anchor is not :upright { continue }
+    half = real_width(text.words, sizes[at]) / 2
+    expect sizes[at] >= 10
+    expect area.top - 1 <= text.at.y - half and text.at.y + half <= area.bottom() + 1
+  }
 }
 
 test "the key names each side in its own color, and the grid carries on beside the curves" {
