@@ -1,6 +1,8 @@
 // These tests read the shapes back from the SVG, and measure them.
 import ./flows { Flow, Plant }
-import ./picture { attribute, boxes, elements, font_sizes, number, real_width, shapes, writings }
+import ./picture {
+  attribute, boxes, elements, font_sizes, measured_words, number, real_width, shapes, writings,
+}
 import ./samples { Shape, SmallFlows, Step, flow, flows_of, textbook_plant }
 import ./svg { Point }
 import ./units { Degrees, Gap, Heat }
@@ -82,6 +84,10 @@ test "the heading is cut at 70 columns" {
 
 test "a long heading in capitals stays on the page" {
   expect_heading_fits("WAREHOUSE AND MOULD ROOM WASTE HEAT, SUMMER MAXIMUM, DOWNDRAUGHT KILN2")
+}
+
+test "any heading stays on the page, at a size that can be read" (choices: List<u8>, count: u8) {
+  expect_heading_fits(measured_words(choices, count))
 }
 
 fn expect_heading_fits(title: Str) {

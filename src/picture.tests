@@ -72,7 +72,7 @@ pub fn font_sizes(picture: Str, class: Str) -> List<F64> {
 }
 
 // The widths of Helvetica Bold in hundredths of an em, rounded up, as a browser measures them.
-pub const glyph_widths: List<(Text, Int)> = [
+const glyph_widths: List<(Text, Int)> = [
   (" ,./Iijl", 28),
   ("!()-:;ft", 34),
   ("r", 39),
@@ -88,6 +88,14 @@ pub const glyph_widths: List<(Text, Int)> = [
   ("@", 98),
   ("Æ—…窯", 100),
 ]
+
+// Repeats a few of the measured characters, so that a text can be all wide ones or all narrow.
+pub fn measured_words(choices: [u8], count: Int) -> Text {
+  glyphs = glyph_widths.flat_map(row => row.0.char_list())
+  var words = ""
+  for choice in choices { words.push_char(glyphs[Int(choice) % glyphs.size]) }
+  words.repeat(count)
+}
 
 // How long some words are in the widest font that the chart asks for.
 pub fn real_width(words: Str, font_size: F64) -> F64 {

@@ -1,7 +1,8 @@
 import ./chart { chart }
 import ./flows { Plant }
 import ./picture {
-  Writing, boxes, follows, font_sizes, is_close, read_curves_panel, real_width, shapes, writings,
+  Writing, boxes, follows, font_sizes, is_close, measured_words, read_curves_panel, real_width,
+  shapes, writings,
 }
 import ./samples { ScaledPlant, Shape, flow }
 import ./units { Degrees }
@@ -79,6 +80,10 @@ test "a name is cut at 40 columns" {
 
 test "a long name in capitals doesn't run into the key" {
   expect_names_fit("DOWNDRAUGHT KILN COMBUSTION WARM AIR NO2")
+}
+
+test "any name stays beside the plot, at a size that can be read" (choices: List<u8>, count: u8) {
+  expect_names_fit(measured_words(choices, count))
 }
 
 // The flows are at the very top and bottom, where a name has least room.
