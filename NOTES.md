@@ -34,6 +34,6 @@
   runs from 0 to where nothing is recovered, or on to the chosen gap, but at least to 1 °C and at most
   to the widest gap that's allowed.
 - Flows are named beside the curves only if there are at most 14. A name is cut at 40 columns, and
-  the heading at 70.
+  the heading at 70. Either is drawn smaller if it might not fit.
 - `--out` replaces its file all at once. It refuses a file that holds exactly the list of flows that
   was read, whether that came by name or by standard input. So it refuses an exact copy too.

@@ -19,7 +19,9 @@ const savings_area = Rect { ..curves_area, top: curves_area.bottom() + 130, heig
 
 pub fn chart(study: Study, title: Str) -> Text {
   summary = "{kilowatts(study.balance.recovered)} of heat can be reused with a gap of at least {celsius(study.gap)}."
-  var body = svg.text("title", point(margin, 56), unicode.truncate(title, 70))
+  heading = unicode.truncate(title, 70)
+  heading_size = svg.fit(heading, 26, room: width - 2 * margin).font_size
+  var body = svg.sized_text("title", point(margin, 56), heading, heading_size)
   body.add(svg.text("summary", point(margin, 86), summary))
   pinch_list = pinch_lines(study)
   pinch_summary: Text = if pinch_list is [only] {

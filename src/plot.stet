@@ -70,6 +70,6 @@ pub fn Plot.frame(self) -> Html {
     svg.text("note", point(area.left + area.width / 2, origin.y + 42), @x_axis.title, :middle)
   )
   beside_ticks = point(max(area.left - widest - 22, 12), area.top + area.height / 2)
-  out.add(svg.upright_text("note", beside_ticks, @y_axis.title))
+  out.add(svg.upright_text("note", beside_ticks, @y_axis.title, 13))
   out
 }

@@ -52,9 +52,10 @@ fn arrow(flow: Flow, side: Side, plot: CurvesPlot, lane: Rect) -> Html {
   ]))
 
   name = unicode.truncate(flow.name, 40)
-  half = svg.text_width(name, 12) / 2
+  fit = svg.fit(name, 12, room: lane.height)
+  half = fit.width / 2
   middle = ((top + bottom) / 2).clamp(lane.top + half, lane.bottom() - half)
-  out.add(svg.upright_text("tick", point(x - 6, middle), name))
+  out.add(svg.upright_text("tick", point(x - 6, middle), name, fit.font_size))
   out
 }
 

@@ -3,7 +3,7 @@
   polyline { fill: none; stroke-linecap: round; stroke-linejoin: round }
 
   .paper { fill: #fffdf9 }
-  .title { font-size: 26px; font-weight: bold }
+  .title { font-weight: bold }
   .summary { font-size: 16px }
   .heading { font-size: 15px; font-weight: bold }
   .amount { font-weight: bold }

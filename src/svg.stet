@@ -65,14 +65,41 @@ pub fn text(class: Str, at: Point, words: Str, anchor: Anchor = :start) -> Html 
   "<text class='{class}' x='{pixels(at.x)}' y='{pixels(at.y)}' text-anchor='{anchor}'>{words}</text>\n"
 }
 
-// Text that reads upward, centered on `at`.
-pub fn upright_text(class: Str, at: Point, words: Str) -> Html {
-  "<text class='{class}' transform='translate({pixels(at.x)} {pixels(at.y)}) rotate(-90)' text-anchor='middle'>{words}</text>\n"
+pub fn sized_text(class: Str, at: Point, words: Str, font_size: F64) -> Html {
+  "<text class='{class}' x='{pixels(at.x)}' y='{pixels(at.y)}' text-anchor='start' style='font-size: {pixels(font_size)}px'>{words}</text>\n"
 }
 
-// An estimate, since the viewer chooses the font. Digits are 0.56 em wide in most sans-serifs.
+// Text that reads upward, centered on `at`.
+pub fn upright_text(class: Str, at: Point, words: Str, font_size: F64) -> Html {
+  "<text class='{class}' transform='translate({pixels(at.x)} {pixels(at.y)}) rotate(-90)' text-anchor='middle' style='font-size: {pixels(font_size)}px'>{words}</text>\n"
+}
+
+// An estimate for figures, since the viewer chooses the font. Digits are 0.56 em wide in most
+// sans-serifs.
 pub fn text_width(words: Str, font_size: F64) -> F64 {
   F64(unicode.display_width(words)) * font_size * 0.56
+}
+
+// A font size, and the most that some words could take at that size.
+pub data Fit { font_size: F64, width: F64 }
+
+// Fits the user's own words, which may all be much wider than digits, by shrinking them if need be.
+pub fn fit(words: Str, font_size: F64, room: F64) -> Fit {
+  var ems = 0.0
+  for char in words.chars { ems += most_ems(char) }
+  if ems * font_size <= room { return Fit { font_size, width: ems * font_size } }
+  Fit { font_size: room / ems, width: room }
+}
+
+// These are enough for Helvetica, even in bold.
+fn most_ems(char: Char) -> F64 {
+  match char {
+    ' ' | '.' | ',' | 'I' | 'f' | 'i' | 'j' | 'l' | 't' => 0.34
+    'M' | 'W' | 'm' | '%' | '@' => 1.0
+    'A'..='Z' | 'w' | '&' => 0.78
+    '!'..='~' => 0.62
+    else => min(F64(unicode.display_width("{char}")), 1.3)
+  }
 }
 
 pub fn line(class: Str, points: [Point]) -> Html {
