@@ -5,11 +5,17 @@ pub type Degrees = Decimal(2)  // °C
 pub type Rate = Decimal(4)     // kW per °C
 pub type Heat = Decimal(6)     // kW
 
+// The other claims count in smallest units, so this is what makes theirs true in kW.
+claim Rate(1).units * Degrees(1).units == Heat(1).units
+
 // The upper limits are far beyond any plant. They keep the arithmetic within 64 bits.
 pub type Temperature = Degrees where -273.15 <= it <= 1_000_000
 pub const max_gap: Degrees = 1_000_000
 pub type Gap = Degrees where 0 <= it <= max_gap, "has to be from 0 to 1,000,000"
 pub const max_total_heat: Heat = 1_000_000_000_000
+
+// The other claims name these limits, and would follow them if they slipped.
+claim max_total_heat == Heat(1_000_000 * 1_000_000) and max_gap == Degrees(1_000_000)
 
 pub spec fn is_amount(heat: Heat) -> Bool { 0 <= heat <= max_total_heat }
 
