@@ -5,11 +5,18 @@
 - SPEC.md doesn't say what "savings" are. They're the heat recovered, in kW, since it gives no prices.
 - The curves can't always reach the gap, because one side's heat may be fully matched first. Then
   there's no pinch point, and the output says why.
+- Is a pinch on a dotted part, where a curve has no flow, wanted? With hot 100 to 50, cold 0 to 30 and
+  cold 140 to 150, all at 1 kW/°C, the pinch is "100 °C hot, 90 °C cold", since that's what stops the
+  slide. But no cold flow is at 90 °C, and the cold curve's dotted part goes on above the hot one. The
+  alternative is to name the flows' ends on either side, 30 and 140 °C.
+- Should `--out` refuse any file that's a list of flows? It only refuses the very list that was read,
+  so `grep -v Kiln flows.csv | heatmatch -o flows.csv` still replaces it.
 
 ## Rules that must always hold
 1. The heat recovered plus the outside heating is exactly what the cold flows need, and the heat
    recovered plus the outside cooling is exactly what the hot flows give. None of them is negative.
 2. Wherever the curves overlap, the hot one is above the cold one by at least the gap that I chose.
+   Only the dotted parts, which carry no heat, may come closer.
 3. No heat that could be reused at that gap is left out.
 4. Every pinch point is marked, including ties, and nothing else is marked as one.
 5. Each curve holds exactly the heat of my flows, at their temperatures. No flow is dropped or rounded.
