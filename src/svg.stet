@@ -1,5 +1,4 @@
 // The few SVG shapes that the chart is made of. Their looks come from the classes in style.html.
-import arrays
 import markup
 import unicode
 
@@ -55,7 +54,7 @@ pub fn Rect.meets(self, segment: Segment) -> Bool {
     point(@left, @bottom()),
     point(@right(), @bottom()),
   ]
-  sides = arrays.map(corners, corner => dx * (corner.y - a.y) - dy * (corner.x - a.x))
+  sides = corners.map(corner => dx * (corner.y - a.y) - dy * (corner.x - a.x))
   sides.any(side => side <= 0) and sides.any(side => side >= 0)
 }
 
