@@ -1,16 +1,7 @@
 # Notes
 
 ## Open questions
-- SPEC.md gives no units. Temperatures are taken as °C, and heat per degree as kW/°C.
-- SPEC.md doesn't say what "savings" are. They're the heat recovered, in kW, since it gives no prices.
-- The curves can't always reach the gap, because one side's heat may be fully matched first. Then
-  there's no pinch point, and the output says why.
-- Is a pinch on a dotted part, where a curve has no flow, wanted? With hot 100 to 50, cold 0 to 30 and
-  cold 140 to 150, all at 1 kW/°C, the pinch is "100 °C hot, 90 °C cold", since that's what stops the
-  slide. But no cold flow is at 90 °C, and the cold curve's dotted part goes on above the hot one. The
-  alternative is to name the flows' ends on either side, 30 and 140 °C.
-- Should `--out` refuse any file that's a list of flows? It only refuses the very list that was read,
-  so `grep -v Kiln flows.csv | heatmatch -o flows.csv` still replaces it.
+None.
 
 ## Rules that must always hold
 1. The heat recovered plus the outside heating is exactly what the cold flows need, and the heat
@@ -21,8 +12,14 @@
 4. Every pinch point is marked, including ties, and nothing else is marked as one.
 5. Each curve holds exactly the heat of my flows, at their temperatures. No flow is dropped or rounded.
 6. The savings plot agrees with the main chart, and a wider gap never saves more.
+7. Each flow's lines in the matches add up to exactly its heat, and the lines between flows add up to
+   exactly the heat recovered.
+8. All the matches can be made at once, with no heat passing across less than my gap.
 
 ## Other rules
+- The savings are the heat recovered, in kW, and have no price.
+- If one side's heat is all matched before the curves reach the gap, there's no pinch point, and the
+  output says why.
 - Temperatures run from -273.15 to 1,000,000 °C, the gap from 0 to 1,000,000 °C, and all the flows
   together may carry up to 10¹² kW. The upper limits keep the arithmetic exact in 64 bits.
 - A plant needs a hot flow and a cold one. A flow with no heat per degree, or whose start is its
@@ -30,6 +27,7 @@
 - Columns may be in any order and any case. Other columns, and blank rows, are ignored. Any other row
   needs as many cells as the header, and none of the four columns may be named twice.
 - A range of temperatures with no flow in it is a dotted upright part of its curve, and can be pinched.
+  So a pinch may be named at a temperature where one side has no flow.
 - Curves that stay exactly the gap apart for a stretch have one pinch there, marked at both ends.
 - If nothing can be recovered, the curves are drawn end to end and don't overlap. Their ends are a
   pinch only if they're exactly the gap apart.
@@ -43,4 +41,26 @@
 - Flows are named beside the curves only if there are at most 14. A name is cut at 40 columns, and
   the heading at 70. Either is drawn smaller if it might not fit.
 - `--out` replaces its file all at once. It refuses a file that holds exactly the list of flows that
-  was read, whether that came by name or by standard input. So it refuses an exact copy too.
+  was read, whether that came by name or by standard input. So it refuses an exact copy too, but no
+  other list of flows.
+
+With `--matches`:
+- The cold flows' temperatures are raised by the gap. The plant is cut into parts at every pinch, and
+  at both ends of a stretch. Each part is matched on its own, in bands that are cut at every flow's
+  start and target.
+- In the coldest part, if the plant needs outside cooling, the cold flows choose, from the hottest band
+  down. Everywhere else the hot flows choose, from the coldest band up.
+- In each band, the other side's flows first add their heat there to what they have open in this part.
+  Each chooser, largest heat per degree first, then matches as much of its own heat in the band as it
+  can: first with the flows that it's matched with in this part, in the order that it first chose
+  them, and then with whichever has the most open. Every tie goes to the earlier row. What's never
+  matched is that flow's outside heating or cooling.
+- Parts are listed from the hottest down, leaving out any with no heat. A pair has one line in a part,
+  and no line is 0 kW. Lines go by the giver's row and then the taker's, with the outside last.
+- The report prints names whole. The chart's panel comes under all the others, and has the same
+  headings and lines, with names cut at 40 columns. Each line has a bar, all on one scale, in the color
+  of recovered heat, outside heating or outside cooling. No text overlaps or leaves the page, so a line
+  is drawn smaller if it might not fit, with a space for a tab and � for another control character.
+- A name that's blank, has a line break in it or exactly repeats an earlier one is a mistake in the
+  flows, and so is a 201st flow. Spaces and line ends around a name aren't part of it, but its case
+  is. Unicode's other spaces count as blank, and its other line breaks as line breaks.
