@@ -8,6 +8,12 @@ pub data Flow { name: Text, low: Temperature, high: Temperature, rate: Rate }
 
 pub data Plant { hot: List<Flow>, cold: List<Flow> } where hot.size > 0 and cold.size > 0
 
+pub type Side = hot | cold
+
+pub fn Side.other(self) -> Side {
+  if self is :hot { :cold } else { :hot }
+}
+
 // There is no line if the problem is with the file as a whole.
 pub data InvalidFlows { line: Int?, problem: Problem }
 

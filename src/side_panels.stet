@@ -2,15 +2,10 @@
 import markup
 import unicode
 import ./curves_panel { CurvesPlot }
-import ./flows { Flow }
+import ./flows { Flow, Side }
 import ./study { Study }
 import ./svg { Rect, point }
 import ./units { Heat, kilowatts }
-
-table Side | title: Str {
-  hot      | "Hot flows"
-  cold     | "Cold flows"
-}
 
 const widest_lane = 44.0
 const narrowest_named_lane = 17.0
@@ -19,8 +14,8 @@ const narrowest_named_lane = 17.0
 // The titles double as the key to the curves' colors.
 pub fn draw_flows(study: Study, plot: CurvesPlot, area: Rect) -> Html {
   var out = plot.grid(area.left, area.right())
-  out.add(svg.text("heading hot", point(area.left, area.top - 15), Side.hot.title))
-  out.add(svg.text("heading cold", point(area.right(), area.top - 15), Side.cold.title, :end))
+  out.add(svg.text("heading hot", point(area.left, area.top - 15), "Hot flows"))
+  out.add(svg.text("heading cold", point(area.right(), area.top - 15), "Cold flows", :end))
 
   width = min(area.width / F64(study.hot.flows.size + study.cold.flows.size), widest_lane)
   for at, flow in study.hot.flows {
