@@ -8,6 +8,10 @@ import ./units { Degrees, Heat, heat_over }
 // cold ones. Band 0 is between the first two edges.
 pub data Transfer { band: Size, giver: Size, taker: Size, heat: Heat } where heat > 0
 
+pub fn Transfer.row(self, side: Side) -> Size {
+  if side is :hot { @giver } else { @taker }
+}
+
 // `edges` go from the coldest to the hottest. Hot flows choose from the coldest band up, and cold
 // flows from the hottest down, so whatever is open is at a temperature that suits the chooser.
 pub fn sweep(study: Study, edges: [Degrees], choosing: Side) -> List<Transfer> {
