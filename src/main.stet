@@ -19,6 +19,7 @@ data Options {
   out: cli.File?,                       // save to this file instead of printing
   title: Text = "Waste heat matching",  // the chart's heading
   report: Bool,                         // give the figures as text, in place of the SVG chart
+  matches: Bool,                        // also say which flow should warm which
 }
 
 Options is cli.Cli {
@@ -52,7 +53,12 @@ fn run(options: Options) {
   if options.out is some(out) { refuse_to_overwrite(out.path(), bytes) }
 
   study = Study(plant, options.gap)
-  output = if options.report { report.report(study) } else { chart.chart(study, options.title) }
+  output = if options.report {
+    report.report(study, options.matches)
+  } else {
+    chart.chart(study, options.title)
+  }
+
   io.save_or_print(options.out?.path(), add => add(output)) catch e {
     fail Failure { stage: :writing, message: "{e}" }
   }

@@ -104,3 +104,143 @@ test "a reader that goes away ends the tool with 141" with scenarios {
     expect process.wait_for_exit(1m) == 141
   })
 }
+
+// Expects `--matches` to add a blank line and `matches` to the report of these rows.
+fn expect_matches(options: Str, rows: Str, matches: Str) {
+  with_tool(() => {
+    input = "name,start,target,heat_per_degree\n{rows}\n"
+    figures = run_command("--report {options}", input: input).stdout
+    expect figures.starts_with("Smallest gap:")
+    expect run_command("--report --matches {options}", input: input)
+      == CommandResult { stdout: "{figures}\n{matches}\n" }
+  })
+}
+
+test "--matches follows the report with the matches above and below the pinch" with scenarios {
+  rows = """
+    Wash water,20,135,2
+    Kiln exhaust,170,60,3
+    Dryer air,80,140,4
+    Flue gas,150,30,1.5
+    """
+  matches = """
+    Matches above 90 °C hot:
+      240 kW from Kiln exhaust to Dryer air
+      90 kW from Flue gas to Wash water
+      20 kW from outside heating to Wash water
+    Matches below 90 °C hot:
+      90 kW from Kiln exhaust to Wash water
+      30 kW from Flue gas to Wash water
+      60 kW from Flue gas to outside cooling
+    """
+  expect_matches("", rows, matches)
+}
+
+test "the brickworks' matches go by the giver's row and then the taker's" with scenarios {
+  rows = """
+    Kiln exhaust,260,120,3.2
+    Cooling-zone air,340,140,1.5
+    Dryer exhaust,85,45,7.5
+    Compressor oil,90,60,2.4
+    Dryer air,15,170,3.4
+    Combustion air,15,300,1.1
+    Preheater air,130,240,2.8
+    Wash water,12,60,1.75
+    """
+  matches = """
+    Matches above 85 °C hot:
+      270 kW from Kiln exhaust to Dryer air
+      178 kW from Kiln exhaust to Preheater air
+      75 kW from Cooling-zone air to Dryer air
+      225 kW from Cooling-zone air to Combustion air
+      12 kW from Compressor oil to Dryer air
+      33.5 kW from outside heating to Combustion air
+      130 kW from outside heating to Preheater air
+    Matches below 85 °C hot:
+      170 kW from Dryer exhaust to Dryer air
+      51.25 kW from Dryer exhaust to Combustion air
+      78.75 kW from Dryer exhaust to Wash water
+      3.75 kW from Compressor oil to Combustion air
+      5.25 kW from Compressor oil to Wash water
+      51 kW from Compressor oil to outside cooling
+    """
+  expect_matches("--gap 20", rows, matches)
+}
+
+test "tied pinches, and both ends of a stretch, cut the matches into parts" with scenarios {
+  rows = """
+    Flue gas,260,30,2
+    Wash water,40,80,3
+    Dryer air,80,120,1
+    Slip heating,120,160,3
+    Mould dryer,160,200,1
+    Combustion air,200,280,2
+    """
+  matches = """
+    Matches above 260 °C hot:
+      60 kW from outside heating to Combustion air
+    Matches between 210 and 260 °C hot:
+      100 kW from Flue gas to Combustion air
+    Matches between 130 and 210 °C hot:
+      120 kW from Flue gas to Slip heating
+      40 kW from Flue gas to Mould dryer
+    Matches between 50 and 130 °C hot:
+      120 kW from Flue gas to Wash water
+      40 kW from Flue gas to Dryer air
+    Matches below 50 °C hot:
+      40 kW from Flue gas to outside cooling
+    """
+  expect_matches("", rows, matches)
+}
+
+test "with no pinch the matches are one part, where the cold flows choose if cooling is needed"
+    with scenarios {
+  rows = """
+    Kiln exhaust,300,100,2
+    Cooling air,300,100,2
+    Combustion air,20,150,1
+    Dryer air,20,120,3
+    """
+  matches = """
+    Matches:
+      130 kW from Kiln exhaust to Combustion air
+      270 kW from Kiln exhaust to outside cooling
+      300 kW from Cooling air to Dryer air
+      100 kW from Cooling air to outside cooling
+    """
+  expect_matches("--gap 30", rows, matches)
+}
+
+test "the matches' figures are exact" with scenarios {
+  rows = """
+    Oil,100,50.25,1.0001
+    "Wash water, line 2",0,30.01,0.9999
+    Mould dryer,140,150,1
+    """
+  matches = """
+    Matches above 100 °C hot:
+      10 kW from outside heating to Mould dryer
+    Matches below 100 °C hot:
+      30.006999 kW from Oil to Wash water, line 2
+      19.747976 kW from Oil to outside cooling
+    """
+  expect_matches("--gap 10.5", rows, matches)
+}
+
+test "flows that are too cool are all matched with the outside" with scenarios {
+  rows = """
+    Dryer air,80,120,2
+    Rinse water,60,30,4
+    """
+  matches = """
+    Matches:
+      120 kW from Rinse water to outside cooling
+      80 kW from outside heating to Dryer air
+    """
+  expect_matches("", rows, matches)
+}
+
+test "the report prints a long name whole" with scenarios {
+  name = "Kiln ".repeat(20) + "exhaust"
+  expect_matches("", "{name},2000,1000,2\nAir,0,500,4", "Matches:\n  2,000 kW from {name} to Air")
+}

@@ -1,9 +1,10 @@
-// A study in words. The chart uses the same words for its pinches.
+// A study in words. The chart uses the same words for its pinches and its matches.
+import ./matches { Match, Part, find_matches }
 import ./pinches { Pinch }
 import ./study { Study }
 import ./units { Degrees, Gap, celsius, figure, kilowatts }
 
-pub fn report(study: Study) -> Text {
+pub fn report(study: Study, with_matches: Bool = false) -> Text {
   balance = study.balance
   lines = [
     "Smallest gap:     {celsius(study.gap)}",
@@ -13,7 +14,44 @@ pub fn report(study: Study) -> Text {
     "Outside heating:  {kilowatts(balance.heating)}",
     "Outside cooling:  {kilowatts(balance.cooling)}",
   ]
-  (lines.join("\n") + "\n") + pinch_lines(study).join("\n") + "\n"
+  figures = (lines.join("\n") + "\n") + pinch_lines(study).join("\n") + "\n"
+  if with_matches { "{figures}\n{matches_report(study)}" } else { figures }
+}
+
+fn matches_report(study: Study) -> Text {
+  var text = ""
+  for part in find_matches(study) {
+    text.add("{part_heading(part, study.gap)}\n")
+    for each in part.matches { text.add("  {match_line(study, each, name => name)}\n") }
+  }
+
+  text
+}
+
+pub fn part_heading(part: Part, gap: Gap) -> Text {
+  match (part.low, part.high) {
+    (none, none) => "Matches:"
+    (some(low), none) => "Matches above {celsius(low + gap)} hot:"
+    (none, some(high)) => "Matches below {celsius(high + gap)} hot:"
+    (some(low), some(high)) => "Matches between {figure(low + gap)} and {celsius(high + gap)} hot:"
+  }
+}
+
+// `show` says how a flow's name is written.
+pub fn match_line(study: Study, line: Match, show: fn(Str) -> Text) -> Text {
+  giver: Text = if line.giver is some(row) {
+    show(study.hot.flows[row].name)
+  } else {
+    "outside heating"
+  }
+
+  taker: Text = if line.taker is some(row) {
+    show(study.cold.flows[row].name)
+  } else {
+    "outside cooling"
+  }
+
+  "{kilowatts(line.heat)} from {giver} to {taker}"
 }
 
 // A line for each pinch, or else one that says why there's none.
