@@ -26,6 +26,10 @@ pub table Problem | message: Str {
   too_much_heat   | "the flows carry more than 1,000,000,000,000 kW in all"
   no_hot_flow     | "there's no hot flow, which is one that starts above its target"
   no_cold_flow    | "there's no cold flow, which is one that starts below its target"
+  too_many_flows  | "--matches takes at most 200 flows"
+  blank_name      | "--matches needs a name for every flow, and this one is blank"
+  broken_name     | "--matches can't list a name that has a line break in it"
+  repeated_name   | "--matches needs a different name for every flow, and this one is repeated"
 }
 
 InvalidFlows is Shown {
@@ -44,12 +48,12 @@ pub spec fn is_within_limit(plant: Plant) -> Bool {
   total_heat(plant.hot) + total_heat(plant.cold) <= max_total_heat.units
 }
 
-pub fn parse_plant(text: Str) -> Plant {
+pub fn parse_plant(text: Str, for_matches: Bool = false) -> Plant {
   claim if succeeds { is_within_limit(result) }
 
   var rows = csv.reader(text, ',')
   columns = read_header(edit rows)
-  var hot = List<Flow>(), cold = List<Flow>(), total: i128 = 0
+  var hot = List<Flow>(), cold = List<Flow>(), names = Set<Text>(), total: i128 = 0
   while next_filled_row(edit rows) {
     invariant 0 <= total <= max_total_heat.units and total == total_heat(hot) + total_heat(cold)
 
@@ -59,6 +63,14 @@ pub fn parse_plant(text: Str) -> Plant {
 
     (flow, is_hot) = parse_flow(rows.row, columns) catch problem {
       fail InvalidFlows { line: rows.line, problem }
+    }
+
+    if for_matches {
+      if problem_for_matches(flow.name, earlier: names) is some(problem) {
+        fail InvalidFlows { line: rows.line, problem }
+      }
+
+      names.add(flow.name)
     }
 
     total += i128(flow.rate.units) * (flow.high - flow.low).units
@@ -72,6 +84,21 @@ pub fn parse_plant(text: Str) -> Plant {
   if hot.is_empty() { fail InvalidFlows { line: none, problem: :no_hot_flow } }
   if cold.is_empty() { fail InvalidFlows { line: none, problem: :no_cold_flow } }
   Plant { hot, cold }
+}
+
+const max_matched_flows = 200
+
+// A match is one line, and tells the flows apart by their names alone.
+fn problem_for_matches(name: Str, earlier: Set<Text>) -> Problem? {
+  if earlier.size >= max_matched_flows { return :too_many_flows }
+  if name.is_blank() { return :blank_name }
+  if name.chars.any(char => is_line_break(char)) { return :broken_name }
+  if earlier.has(name) { return :repeated_name }
+  none
+}
+
+fn is_line_break(char: Char) -> Bool {
+  char is '\n' | '\u{b}' | '\u{c}' | '\r' | '\u{85}' | '\u{2028}' | '\u{2029}'
 }
 
 // A spreadsheet writes an empty row as a line of commas.

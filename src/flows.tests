@@ -89,6 +89,41 @@ test "a row that's short of a cell is refused" {
   }
 }
 
+test "a name that can't be listed is refused by its line, but only for matches" {
+  (name, problem) = each(
+    ("", Problem.blank_name),
+    (" \t", Problem.blank_name),
+    ("\u{a0}", Problem.blank_name),
+    ("Kiln\neast", Problem.broken_name),
+    ("Kiln\reast", Problem.broken_name),
+    ("Kiln\u{2028}east", Problem.broken_name),
+    ("a", Problem.repeated_name),
+    (" b ", Problem.repeated_name),
+  )
+  text = "{header}a,100,20,1\nb,10,50,2\n\n\"{name}\",90,30,1\n"
+  expect parse_plant(text, for_matches: true) fails InvalidFlows { line: 5, problem }
+  expect parse_plant(text).hot.size == 2
+}
+
+test "only an exact repeat of a name is refused" {
+  text = "{header}Dryer air,100,20,1\ndryer air,10,50,2\nDryer  air,10,50,2\nDryer,10,50,2\n"
+  expect parse_plant(text, for_matches: true) == parse_plant(text)
+}
+
+test "matches take 200 flows, and no more" {
+  var text = Text(header)
+  for n in 1..=100 { text.add("H{n},90,40,1\nC{n},20,70,1\n,,,\n") }
+  expect parse_plant(text, for_matches: true) == parse_plant(text)
+
+  text.add("C101,20,70,1\n")
+  expect parse_plant(text, for_matches: true) fails InvalidFlows {
+    line: 302,
+    problem: :too_many_flows,
+  }
+
+  expect parse_plant(text).cold.size == 101
+}
+
 // Few enough flows of this size are always within the limit on heat.
 type ModestRate = Rate where 0 < it <= 10_000
 data Row { name: Text, start: Temperature, target: Temperature, rate: ModestRate }

@@ -41,7 +41,7 @@ fn run(options: Options) {
 
   text = bytes.utf8()
     else fail Failure { stage: :invalid_flows, message: "the flows aren't UTF-8 text" }
-  plant = parse_plant(text) catch e {
+  plant = parse_plant(text, for_matches: options.matches) catch e {
     message: Text = match e {
       csv.ParseError(malformed) => "line {malformed.line}: {malformed.kind.message()}"
       flows.InvalidFlows(invalid) => "{invalid}"

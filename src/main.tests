@@ -244,3 +244,34 @@ test "the report prints a long name whole" with scenarios {
   name = "Kiln ".repeat(20) + "exhaust"
   expect_matches("", "{name},2000,1000,2\nAir,0,500,4", "Matches:\n  2,000 kW from {name} to Air")
 }
+
+test "--matches refuses a bad name or a 201st flow, and prints and saves nothing" with scenarios {
+  var crowd = ""
+  for n in 1..=100 { crowd.add("H{n},90,40,1\n") }
+  for n in 1..=101 { crowd.add("C{n},20,70,1\n") }
+  with_tool(() => {
+    for (rows, message) in [
+      (
+        "Kiln exhaust,260,120,3.2\nDryer air,15,100,3.4\nDryer air,100,170,3.5\n",
+        "line 4: --matches needs a different name for every flow, and this one is repeated",
+      ),
+      (
+        ",90,40,1\nAir,20,70,1\n",
+        "line 2: --matches needs a name for every flow, and this one is blank",
+      ),
+      (
+        "Oil,90,40,1\n\"Dryer\nair\",20,70,1\n",
+        "line 3: --matches can't list a name that has a line break in it",
+      ),
+      (crowd, "line 202: --matches takes at most 200 flows"),
+    ] {
+      input = "name,start,target,heat_per_degree\n{rows}"
+      for options in ["", "--report", "-o out"] {
+        expect run_command("--matches {options}", input: input) == refusal(1, message)
+      }
+
+      expect read_file("out") is none
+      expect run_command("--report", input: input).exit_code == 0
+    }
+  })
+}
