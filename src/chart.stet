@@ -2,6 +2,7 @@
 import markup
 import unicode
 import ./curves_panel { curves_plot, draw_backdrop, draw_curves }
+import ./matches_panel { add_matches }
 import ./pinch_marks { draw_pinch_bands, draw_pinches }
 import ./report { pinch_lines }
 import ./savings_panel { draw_savings }
@@ -17,7 +18,7 @@ const margin = 48.0
 const curves_area = Rect { left: 120, top: 190, width: 750, height: 440 }
 const savings_area = Rect { ..curves_area, top: curves_area.bottom() + 130, height: 190 }
 
-pub fn chart(study: Study, title: Str) -> Text {
+pub fn chart(study: Study, title: Str, with_matches: Bool = false) -> Text {
   summary = "{kilowatts(study.balance.recovered)} of heat can be reused with a gap of at least {celsius(study.gap)}."
   heading = unicode.truncate(title, 70)
   heading_size = svg.fit(heading, 26, room: width - 2 * margin).font_size
@@ -50,6 +51,10 @@ pub fn chart(study: Study, title: Str) -> Text {
   var height = savings_area.bottom() + 80
   if pinch_list.size > 1 {
     height = add_list(edit body, "Tied pinch points", pinch_list, height)
+  }
+
+  if with_matches {
+    height = add_matches(edit body, study, left: margin, top: height, width: width - 2 * margin)
   }
 
   paper = svg.rect("paper", Rect { left: 0, top: 0, width, height })

@@ -56,7 +56,7 @@ fn run(options: Options) {
   output = if options.report {
     report.report(study, options.matches)
   } else {
-    chart.chart(study, options.title)
+    chart.chart(study, options.title, options.matches)
   }
 
   io.save_or_print(options.out?.path(), add => add(output)) catch e {

@@ -240,6 +240,14 @@ test "flows that are too cool are all matched with the outside" with scenarios {
   expect_matches("", rows, matches)
 }
 
+test "--matches adds the matches to the chart" with scenarios {
+  with_tool(() => {
+    line = ">240 kW from Product to Reflux<"
+    expect run_command("in.csv --matches").stdout.contains(line)
+    expect not run_command("in.csv").stdout.contains(line)
+  })
+}
+
 test "the report prints a long name whole" with scenarios {
   name = "Kiln ".repeat(20) + "exhaust"
   expect_matches("", "{name},2000,1000,2\nAir,0,500,4", "Matches:\n  2,000 kW from {name} to Air")

@@ -1,0 +1,120 @@
+// These tests read the panel back from the whole chart.
+import ./chart { chart }
+import ./flows { Flow, Plant }
+import ./picture {
+  boxes, elements, font_sizes, is_close, measured_words, number, real_width, writings,
+}
+import ./samples { ScaledPlant, Shape, flow }
+
+// The panel's headings and lines, from the top down.
+fn panel_words(picture: Str) -> List<Text> {
+  (writings(picture, "heading part") + writings(picture, "match"))
+    .sorted_by(each => each.at.y)
+    .map(each => each.words)
+}
+
+test "the panel has the report's headings and lines" (plant: ScaledPlant) {
+  study = plant.study()
+  (_, some(listed)) =
+    report.report(study, with_matches: true).cut_text("\n\n") else panic("there's a blank line")
+  expect panel_words(chart(study, "", with_matches: true))
+    == listed.lines().map(line => Text(line.trim_start()))
+}
+
+test "each line has a bar in its color, and all are on one scale" (plant: ScaledPlant) {
+  picture = chart(plant.study(), "", with_matches: true)
+  lines = writings(picture, "match")
+  heats = lines.map(line => number(line.words.cut(' ').0.replace(",", "")))
+  most = heats.max_by(heat => heat) else panic("there's a line")
+  bars = picture.lines().filter(element => element.starts_with("<rect class='bar "))
+  expect bars.size == lines.size
+  for at, line in lines {
+    color = if line.words.contains("from outside heating") {
+      "heating"
+    } else if line.words.contains("to outside cooling") {
+      "cooling"
+    } else {
+      "recovered"
+    }
+
+    [bar] = boxes(bars[at], "bar {color}") else panic("the bar has that color")
+    expect is_close(bar.width, 1104 * heats[at] / most) and bar.height > 0
+    expect bar.left == line.at.x and line.at.y < bar.top < line.at.y + 8
+  }
+}
+
+test "the panel goes under the rest of the chart, which stays as it was" {
+  study = each(Shape.all).study()
+  (without, picture) = (chart(study, ""), chart(study, "", with_matches: true))
+  expect panel_words(without).is_empty()
+  expect without.lines().all(line => {
+    line.starts_with("<svg ") or line.contains("class='paper'") or picture.contains(line)
+  })
+
+  expect_clear_layout(picture, below: boxes(without, "paper")[0].bottom() - 16)
+}
+
+// Every heading, line and bar has a place of its own on the page.
+fn expect_clear_layout(picture: Str, below: F64) {
+  [paper] = boxes(picture, "paper") else panic("there's one page")
+  expect picture.contains("height=\"{paper.height}\" viewBox=\"0 0 {paper.width} {paper.height}\"")
+
+  var places = ["recovered", "heating", "cooling"].flat_map(color => boxes(picture, "bar {color}"))
+  sizes = font_sizes(picture, "match")
+  for at, line in writings(picture, "match") {
+    expect sizes[at] >= 10
+    places.push(place_of(line.at, real_width(line.words, sizes[at]), sizes[at]))
+  }
+
+  for heading in writings(picture, "heading part") {
+    places.push(place_of(heading.at, F64(heading.words.size) * 15, 15))
+  }
+
+  for at, place in places {
+    expect paper.contains(place) and place.top > below
+    expect not places[..at].any(other => other.overlaps(place))
+  }
+}
+
+fn place_of(start: svg.Point, width: F64, font_size: F64) -> Rect {
+  Rect { left: start.x, top: start.y - font_size, width, height: 1.25 * font_size }
+}
+
+// There's one match, with as long a figure as there can be.
+fn chart_of_pair(giver: Str, taker: Str) -> Text {
+  plant = Plant {
+    hot: [Flow { ..flow(100, 100.01, 44_444_444_444_444.4444), name: giver }],
+    cold: [Flow { ..flow(0, 0.01, 44_444_444_444_444.4444), name: taker }],
+  }
+
+  chart(Study(plant, 10), "", with_matches: true)
+}
+
+fn line_of_pair(giver: Str, taker: Str) -> Text {
+  panel_words(chart_of_pair(giver, taker))[1].trim_prefix("444,444,444,444.444444 kW ")
+}
+
+test "a name is cut at 40 columns" {
+  (a, b) = ("a".repeat(39), "窯".repeat(19))
+  expect line_of_pair("{a}a", "{b}窯") == "from {a}a to {b}窯"
+  expect line_of_pair("{a}aa", "{b}窯窯") == "from {a}… to {b}…"
+}
+
+test "a name can't add markup, or room that isn't counted" {
+  expect line_of_pair("<b>\t&", "\u{1}".repeat(500))
+    == "from &lt;b&gt; &amp; to {"\u{fffd}".repeat(39)}…"
+}
+
+test "the widest names stay on the page" {
+  name = each("W", "@", "Æ").repeat(40)
+  expect_clear_layout(chart_of_pair(name, name), below: 1000)
+}
+
+test "any names stay on the page" (giver: List<u8>, taker: List<u8>, count: u8) {
+  picture = chart_of_pair(measured_words(giver, count), measured_words(taker, count))
+  expect_clear_layout(picture, below: 1000)
+}
+
+test "a flow that's named like the outside still gets the color of recovered heat" {
+  expect elements(chart_of_pair("outside heating", "outside cooling"), "bar recovered").size == 1
+}
