@@ -1,6 +1,7 @@
 // Says which flow should warm which. The plant is cut at its pinches, and each part is matched on
 // its own.
 import ./flows { Side }
+import ./pinches { Pinch }
 import ./slide { bends }
 import ./study { Study }
 import ./sweep { Transfer, heats }
@@ -12,39 +13,36 @@ pub data Match { giver: Size?, taker: Size?, heat: Heat } where heat > 0
 // `low` and `high` are the cold temperatures of the pinches that a part ends at, if it does.
 pub data Part { low: Degrees?, high: Degrees?, matches: List<Match> }
 
+// These are beyond every flow, even one that's been lowered by the gap.
+const coldest: Degrees = -2_000_000
+const hottest: Degrees = 2_000_000
+
 // Returns the parts that have any heat, from the hottest down.
 pub fn find_matches(study: Study) -> List<Part> {
   temperatures = bends(study.hot, study.cold, study.gap)
-  cuts = cuts_at_pinches(study, temperatures)
+  cuts = cuts_at_pinches(study.pinches)
   var parts = List<Part>()
   for at in reverse 1..cuts.size {
     (low, high) = (cuts[at - 1], cuts[at])
-    (is_coldest, is_hottest) = (at == 1, at == cuts.size - 1)
-    choosing: Side = if is_coldest and study.balance.cooling > 0 { :cold } else { :hot }
-    transfers = sweep.sweep(study, band_edges(temperatures, low, high), choosing)
-    matches = list_matches(study, low, high, transfers)
-    if matches.is_empty() { continue }
-
-    parts.push(Part {
-      low: if is_coldest { none } else { low },
-      high: if is_hottest { none } else { high },
-      matches,
-    })
+    choosing: Side = if low is none and study.balance.cooling > 0 { :cold } else { :hot }
+    edges = band_edges(temperatures, low else coldest, high else hottest)
+    matches = match_part(study, edges, choosing)
+    if not matches.is_empty() { parts.push(Part { low, high, matches }) }
   }
 
   parts
 }
 
-// Both ends of the plant and of each pinch, from the coldest. A pinch that's a single point is
-// there twice, around a part with no heat.
-fn cuts_at_pinches(study: Study, temperatures: [Degrees]) -> List<Degrees> {
-  var cuts: List<Degrees> = [temperatures[0]]
-  for pinch in study.pinches {
+// Both ends of each pinch, from the coldest, with none for each end of the plant. A pinch that's a
+// single point is there twice, around a part with no heat.
+fn cuts_at_pinches(pinches: [Pinch]) -> List<Degrees?> {
+  var cuts: List<Degrees?> = [none]
+  for pinch in pinches {
     cuts.push(pinch.low)
     cuts.push(pinch.high)
   }
 
-  cuts.push(temperatures[temperatures.size - 1])
+  cuts.push(none)
   cuts
 }
 
@@ -55,8 +53,10 @@ fn band_edges(temperatures: [Degrees], low: Degrees, high: Degrees) -> List<Degr
   edges
 }
 
-// The lines of the part from `low` to `high`, by the giver's row and then the taker's.
-fn list_matches(study: Study, low: Degrees, high: Degrees, transfers: [Transfer]) -> List<Match> {
+// The lines of one part, by the giver's row and then the taker's.
+fn match_part(study: Study, edges: [Degrees], choosing: Side) -> List<Match> {
+  (low, high) = (edges[0], edges[edges.size - 1])
+  transfers = sweep.sweep(study, edges, choosing)
   var matches = totals_by_pair(transfers)
   matches.append(unmatched(:hot, heats(study, :hot, low, high), transfers))
   matches.append(unmatched(:cold, heats(study, :cold, low, high), transfers))

@@ -18,7 +18,6 @@ pub fn sweep(study: Study, edges: [Degrees], choosing: Side) -> List<Transfer> {
   require edges.size > 0
 
   choosers = flows_on(study, choosing)
-  turns = List.filled_by(choosers.size, row => Size(row)).sorted_by(row => -choosers[row].rate)
   var open = List.filled(flows_on(study, choosing.other()).size, Heat(0))
   var partners = List.filled(choosers.size, List<Size>())
   var transfers = List<Transfer>()
@@ -26,40 +25,52 @@ pub fn sweep(study: Study, edges: [Degrees], choosing: Side) -> List<Transfer> {
   for step in 0..count {
     band = if choosing is :hot { step } else { count - 1 - step }
     (low, high) = (edges[band], edges[band + 1])
-    for row, heat in heats(study, choosing.other(), low, high) { open[row] += heat }
-
-    own = heats(study, choosing, low, high)
-    for chooser in turns {
-      transfers.append(
-        choose(band, choosing, chooser, own[chooser], edit partners[chooser], edit open)
-      )
-    }
+    add_to(edit open, heats(study, choosing.other(), low, high))
+    var left = heats(study, choosing, low, high)
+    transfers.append(match_band(band, choosing, choosers, edit left, edit open, edit partners))
   }
 
   transfers
 }
 
-// Matches as much as it can of one chooser's heat in a band.
-fn choose(
+fn add_to(edit open: List<Heat>, added: [Heat]) {
+  for row, heat in added { open[row] += heat }
+}
+
+// Matches what the choosers have `left` in one band with what's `open`, until either runs out.
+fn match_band(
   band: Size,
   choosing: Side,
-  chooser: Size,
-  own: Heat,
-  edit partners: List<Size>,
+  choosers: [Flow],
+  edit left: List<Heat>,
   edit open: List<Heat>,
+  edit partners: List<List<Size>>,
 ) -> List<Transfer> {
-  var transfers = List<Transfer>(), left = own
-  while left > 0 {
-    partner = next_partner(partners, open) else break
-    heat = min(left, open[partner])
-    left -= heat
+  var transfers = List<Transfer>()
+  loop {
+    chooser = next_chooser(choosers, left) else break
+    partner = next_partner(partners[chooser], open) else break
+    heat = min(left[chooser], open[partner])
+    left[chooser] -= heat
     open[partner] -= heat
-    partners.push_unique(partner)
+    partners[chooser].push_unique(partner)
     (giver, taker) = if choosing is :hot { (chooser, partner) } else { (partner, chooser) }
     transfers.push(Transfer { band, giver, taker, heat })
   }
 
   transfers
+}
+
+// The flow with the largest heat per degree that has any heat left, or the first of those that tie.
+fn next_chooser(choosers: [Flow], left: [Heat]) -> Size? {
+  var best: Size? = none
+  for row, flow in choosers {
+    if left[row] > 0 and not (best is some(rival) and choosers[rival].rate >= flow.rate) {
+      best = row
+    }
+  }
+
+  best
 }
 
 // `partners` are the rows that the chooser is matched with, in the order that it first chose them.
