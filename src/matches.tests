@@ -49,7 +49,7 @@ fn heat_of(flow: Flow) -> Int { flow.rate.units * (flow.high - flow.low).units }
 test "the matches agree with a plain model" (hot: SmallFlows, cold: SmallFlows, gap: Step) {
   study = Study(Plant { hot: flows_of(hot), cold: flows_of(cold) }, Degrees(gap))
   raised = cold.map(each => ModelFlow { ..model_flow(each), low: each.low + gap })
-  var cuts: List<Degrees?> = [none]
+  var cuts: List<Temperature?> = [none]
   for pinch in study.pinches {
     cuts.push_unique(pinch.low)
     cuts.push_unique(pinch.high)

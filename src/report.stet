@@ -39,6 +39,8 @@ pub fn part_heading(part: Part, gap: Gap) -> Text {
 
 // `show` says how a flow's name is written.
 pub fn match_line(study: Study, line: Match, show: fn(Str) -> Text) -> Text {
+  proved require matches.names_flows(study, line)
+
   giver: Text = if line.giver is some(row) {
     show(study.hot.flows[row].name)
   } else {

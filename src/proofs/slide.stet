@@ -87,3 +87,22 @@ proof fn limits_of_cooling(hot: [Flow], cold: [Flow], gap: Gap, cooling: Heat, w
   curve.is_within_total(hot, worst + gap.units)
   curve.is_within_total(cold, worst)
 }
+
+pub proof fn stops_at_a_bend(
+  hot: [Flow],
+  cold: [Flow],
+  gap: Gap,
+  temperatures: [Degrees],
+  cooling: Heat,
+) {
+  require are_bends(temperatures, hot, cold, gap),
+    keeps_gap(hot, cold, gap, cooling),
+    is_tight(hot, cold, gap, cooling)
+  claim any bend in temperatures { surplus(hot, cold, gap, bend.units) == cooling.units }
+
+  if every bend in temperatures { surplus(hot, cold, gap, bend.units) < cooling.units } {
+    prove every t: Degrees { surplus(hot, cold, gap, t.units) < cooling.units } by {
+      peaks_at_a_bend(hot, cold, gap, temperatures, cooling.units - 1, t.units)
+    }
+  }
+}
