@@ -130,6 +130,7 @@ pub fn find_matches(study: Study) -> List<Part> {
   var parts = List<Part>()
   proof beyond_every_flow(study)
   for at in reverse 1..cuts.size {
+    // The parts so far hold all of the heat above the last cut, and recover all that they can.
     invariant are_done(study, if at == 1 { coldest } else { cuts[at - 1] else hottest }, parts)
     invariant parts.sum(part => between_flows(part.matches))
       == if at == cuts.size {
@@ -143,12 +144,7 @@ pub fn find_matches(study: Study) -> List<Part> {
     (low, high) = (cuts[at - 1], cuts[at])
     choosing: Side = if low is none and study.balance.cooling > 0 { :cold } else { :hot }
     edges = band_edges(study, temperatures, low else coldest, high else hottest)
-    proof {
-      prove if low is some(t) { is_pinch(study, t) }
-      prove if high is some(t) { is_pinch(study, t) }
-      has_a_tight_edge(study, temperatures, low, high, edges)
-    }
-
+    proof has_a_tight_edge(study, temperatures, low, high, edges)
     matches = match_part(study, edges, choosing)
     proof adds_a_part(study, parts, low, high, matches)
     if not matches.is_empty() { parts.push(Part { low, high, matches }) }
@@ -178,13 +174,8 @@ fn cuts_at_pinches(study: Study) -> List<Temperature?> {
 
   var cuts: List<Temperature?> = [none]
   for at, pinch in study.pinches {
-    invariant cuts.size == 2 * at + 1 and cuts[0] is none
     invariant if at > 0 { cuts[2 * at] == study.pinches[at - 1].high }
-    invariant every i in 1..cuts.size {
-      cuts[i] is some(t) and is_pinch(study, t) and (cuts[i - 1] else coldest) <= t
-    }
 
-    prove pinches.covers(study.pinches, pinch.low) and pinches.covers(study.pinches, pinch.high)
     cuts.push(pinch.low)
     cuts.push(pinch.high)
   }
@@ -202,22 +193,9 @@ fn band_edges(study: Study, temperatures: [Degrees], low: Degrees, high: Degrees
   }
 
   var edges: List<Degrees> = [low]
-  inner = temperatures.filter(t => low < t < high)
-  edges.extend(inner)
+  edges.extend(temperatures.filter(t => low < t < high))
   edges.push(high)
-  proof {
-    prove every i in 0..inner.size {
-      every j in i + 1..inner.size { inner[i] < inner[j] }
-    }
-
-    prove are_rising(edges)
-    prove every t in temperatures {
-      if low <= t <= high { edges.has(t) }
-    }
-
-    bends_make_bands(study, temperatures, edges)
-  }
-
+  proof bends_make_bands(study, temperatures, edges)
   edges
 }
 
@@ -236,11 +214,8 @@ fn match_part(study: Study, edges: [Degrees], choosing: Side) -> List<Match> {
   (hot, cold) = (heats(study, :hot, low, high), heats(study, :cold, low, high))
   proof fits_the_part(study, edges, transfers, hot, cold)
   var matches = totals_by_pair(transfers)
-  spec pairs = matches
-  cooling = unmatched(:hot, hot, transfers)
-  heating = unmatched(:cold, cold, transfers)
-  matches.append(cooling)
-  matches.append(heating)
+  matches.append(unmatched(:hot, hot, transfers))
+  matches.append(unmatched(:cold, cold, transfers))
   spec unsorted = matches
 
   outside = Int.max_value()
@@ -269,7 +244,6 @@ fn totals_by_pair(transfers: [Transfer]) -> List<Match> {
     Transfer { giver, taker, heat, .. } = transfer
     prove moved(transfers[..done + 1]) <= moved(transfers)
     if matches.find_where(each => each.giver == giver and each.taker == taker) is some(at) {
-      prove matches[at].heat.units <= between_flows(matches)
       matches[at].heat += heat
     } else {
       matches.push(Match { giver, taker, heat })
@@ -293,20 +267,15 @@ fn unmatched(side: Side, own: [Heat], transfers: [Transfer]) -> List<Match> {
 
   var left = copy own
   for done, transfer in transfers {
-    invariant left.size == own.size
     invariant every row in 0..own.size {
       left[row].units == own[row].units - moved_by(transfers[..done], side, row)
     }
 
-    prove 0
-      <= moved_by(transfers[..done + 1], side, transfer.row(side))
-      <= moved_by(transfers, side, transfer.row(side))
     left[transfer.row(side)] -= transfer.heat
   }
 
   var matches = List<Match>()
   for row, heat in left {
-    invariant every line in matches { is_outside(line, side, own.size) }
     invariant every i in 0..own.size {
       listed(matches, side, i) == if i < row { left[i].units } else { 0 }
     }

@@ -126,10 +126,9 @@ pub fn sweep(study: Study, edges: [Degrees], choosing: Side) -> List<Transfer> {
   var partners = List.filled(choosers.size, List<Size>())
   var transfers = List<Transfer>()
   count = edges.size - 1
-  proof starts_swept(study, edges, choosing, open)
   for step in 0..count {
+    // Both claims hold of the bands so far, and what the other side has left in them is open.
     invariant is_swept(study, edges, choosing, step, transfers, open)
-    invariant open.size == row_count(study, choosing.other())
     invariant partners.size == choosers.size and are_rows(partners, open.size)
 
     band = if choosing is :hot { step } else { count - 1 - step }
@@ -155,16 +154,7 @@ fn add_to(edit open: List<Heat>, added: [Heat]) {
   proved require open.size == added.size and are_amounts(open) and are_amounts(added)
   claim is_sum(old open, added, open)
 
-  for row, heat in added {
-    invariant open.size == added.size
-    invariant every i in 0..added.size {
-      open[i].units == (old open)[i].units + if i < row { added[i].units } else { 0 }
-    }
-
-    invariant sum_of(open) == sum_of(old open) + sum_of(added[..row])
-
-    open[row] += heat
-  }
+  for row, heat in added { open[row] += heat }
 }
 
 pub spec fn sum_of(heats: [Heat]) -> Int { heats.sum(heat => heat.units) }
@@ -206,7 +196,8 @@ fn match_band(
   var transfers = List<Transfer>()
   loop {
     invariant partners.size == choosers.size and are_rows(partners, open.size)
-    invariant every each in transfers { each.band == band }
+
+    // Each transfer takes its heat from both sides, and leaves neither short.
     invariant is_drawn(transfers, choosing, old left, left)
     invariant is_drawn(transfers, choosing.other(), old open, open)
     decreases sum_of(left)
@@ -235,12 +226,6 @@ fn next_chooser(choosers: [Flow], left: [Heat]) -> Size? {
 
   var best: Size? = none
   for row, flow in choosers {
-    invariant if best is some(found) {
-      found < row and left[found] > 0
-    } else {
-      every i in 0..row { left[i] <= 0 }
-    }
-
     if left[row] > 0 and not (best is some(rival) and choosers[rival].rate >= flow.rate) {
       best = row
     }
@@ -290,8 +275,6 @@ pub fn heats(study: Study, side: Side, low: Degrees, high: Degrees) -> List<Heat
   flows = flows_on(study, side)
   var found = List<Heat>()
   for row, flow in flows {
-    invariant found.size == row and are_amounts(found)
-    invariant every done in 0..row { found[done].units == flow_heat(study, side, done, low, high) }
     invariant sum_of(found)
       == heat_below(flows[..row], high.units + lowered.units)
         - heat_below(flows[..row], low.units + lowered.units)
@@ -299,10 +282,7 @@ pub fn heats(study: Study, side: Side, low: Degrees, high: Degrees) -> List<Heat
     span = max(min(flow.high - lowered, high) - max(flow.low - lowered, low), 0)
     proof {
       is_within_limit(study, side, row, low, high)
-      prove flow.rate.units * span.units == flow_heat(study, side, row, low, high) by {
-        unfold flow_below(study, side, row, low)
-        unfold flow_below(study, side, row, high)
-      }
+      prove flow.rate.units * span.units == flow_heat(study, side, row, low, high)
     }
 
     found.push(heat_over(flow.rate, span))

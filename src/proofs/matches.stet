@@ -90,9 +90,6 @@ proof fn beyond_every_flow(study: Study) {
 
   claim side_below(study, :hot, hottest) == flows.total_heat(study.hot.flows)
   claim side_below(study, :cold, coldest) == 0
-
-  curve.above_every_flow(study.hot.flows, hottest.units + study.gap.units)
-  curve.below_every_flow(study.cold.flows, coldest.units)
 }
 
 proof fn bends_make_bands(study: Study, temperatures: [Degrees], edges: [Degrees]) {

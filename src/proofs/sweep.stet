@@ -56,15 +56,6 @@ spec fn is_swept(
     and is_open(study, choosing.other(), edges[first], edges[last], transfers, open)
 }
 
-proof fn starts_swept(study: Study, edges: [Degrees], choosing: Side, open: [Heat]) {
-  require are_rising(edges),
-    open.size == row_count(study, choosing.other()),
-    every heat in open { heat == 0 }
-  claim is_swept(study, edges, choosing, 0, [], open)
-
-  is_within_cooling(study, edges[first_edge(edges, choosing, 0)])
-}
-
 proof fn is_within_cooling(study: Study, t: Degrees) {
   claim side_below(study, :hot, t) - side_below(study, :cold, t) <= study.balance.cooling.units
 
@@ -78,16 +69,12 @@ proof fn is_within_limit(study: Study, side: Side, row: Int, low: Degrees, high:
 
   flows = flows_on(study, side)
   one_is_within_total(flows, row)
-  prove 0 <= flow_below(study, side, row, low) <= flow_below(study, side, row, high)
-  prove flow_below(study, side, row, high)
-    <= flows[row].rate.units * (flows[row].high.units - flows[row].low.units)
 }
 
 proof fn one_is_within_total(flows: [Flow], row: Int) {
   require 0 <= row < flows.size
   claim flows[row].rate.units * (flows[row].high.units - flows[row].low.units) <= total_heat(flows)
 
-  curve.is_within_total(flows[..flows.size - 1], 0)
   if row < flows.size - 1 { one_is_within_total(flows[..flows.size - 1], row) }
 }
 
@@ -109,7 +96,7 @@ proof fn open_is_an_amount(
   }
 }
 
-// From an edge that all of the transfers are on one side of, a flow's count in full or not at all.
+// If the transfers are all on one side of an edge, then all of them are past it, or none is.
 pub proof fn on_one_side(transfers: [Transfer], side: Side, row: Int, edge: Int) {
   claim if every each in transfers { each.band >= edge } {
     moved_past(transfers, side, row, edge)
@@ -155,9 +142,7 @@ proof fn sweeps_a_band(
   prove is_open(study, choosing.other(), edges[first], edges[last], all, open)
 
   is_within_cooling(study, edges[band])
-  is_within_cooling(study, edges[band + 1])
   prove sum_of(left) >= 0 and sum_of(open) >= 0
-  prove moves_all_it_can(study, edges, first, last, moved(all)) by { cases choosing }
 
   prove every row in 0..study.hot.flows.size {
     every edge in first..=last {
@@ -168,7 +153,6 @@ proof fn sweeps_a_band(
     on_one_side(made, :hot, row, edge)
     prove moved_past(all, :hot, row, edge)
       == moved_past(transfers, :hot, row, edge) + moved_past(made, :hot, row, edge)
-    cases choosing
   }
 
   prove every row in 0..study.cold.flows.size {
@@ -180,8 +164,5 @@ proof fn sweeps_a_band(
     on_one_side(made, :cold, row, edge)
     prove moved_past(all, :cold, row, edge)
       == moved_past(transfers, :cold, row, edge) + moved_past(made, :cold, row, edge)
-    cases choosing
   }
-
-  prove runs_downhill(study, edges, first, last, all)
 }
