@@ -1,11 +1,14 @@
 # Notes
 
 ## Open questions
-None.
+- With `--whole`, may a written balance be 1 kW out? The ticket rounds each figure to the nearest kW,
+  which would write 10.5 + 10.5 = 21 as "11 kW + 11 kW = 21 kW", and break rule 1. I've kept rule 1,
+  so on just those plants the outside heating or cooling is rounded the other way: 11 + 10 = 21.
 
 ## Rules that must always hold
 1. The heat recovered plus the outside heating is exactly what the cold flows need, and the heat
    recovered plus the outside cooling is exactly what the hot flows give. None of them is negative.
+   That goes for the figures as they're written, with or without `--whole`.
 2. Wherever the curves overlap, the hot one is above the cold one by at least the gap that I chose.
    Only the dotted parts, which carry no heat, may come closer.
 3. No heat that could be reused at that gap is left out.
@@ -15,6 +18,7 @@ None.
 7. Each flow's lines in the matches add up to exactly its heat, and the lines between flows add up to
    exactly the heat recovered.
 8. All the matches can be made at once, with no heat passing across less than my gap.
+9. With `--whole`, every heat figure is a whole number, and is less than 1 kW from the exact one.
 
 ## Other rules
 - The savings are the heat recovered, in kW, and have no price.
@@ -43,6 +47,15 @@ None.
 - `--out` replaces its file all at once. It refuses a file that holds exactly the list of flows that
   was read, whether that came by name or by standard input. So it refuses an exact copy too, but no
   other list of flows.
+
+With `--whole`:
+- What the hot flows give, what the cold flows need and the heat recovered are always rounded to the
+  nearest kW, with a half going up. So are the outside heating and cooling, unless that would break
+  their own balance. Then that figure is rounded the other way.
+- A figure reads the same in the report and everywhere in the chart, including its description.
+- All else comes from the exact heat. So a zone that's labeled 0 kW may still be drawn, and the axes'
+  numbers may have decimals.
+- Adding `--matches` is a wrong option, which is refused before the flows are read.
 
 With `--matches`:
 - The cold flows' temperatures are raised by the gap. The plant is cut into parts at every pinch, and
