@@ -20,7 +20,8 @@ data Options {
   title: Text = "Waste heat matching",  // the chart's heading
   report: Bool,                         // give the figures as text, in place of the SVG chart
   matches: Bool,                        // also say which flow should warm which
-}
+  whole: Bool,                          // write the heat in whole kW; not with --matches
+} where not (whole and matches), "--whole can't be used with --matches, since matches stay exact"
 
 Options is cli.Cli {
   file as "FILE", gap as "-g --gap DEGREES", out as "-o --out FILE", title as "--title TEXT"
@@ -54,7 +55,7 @@ fn run(options: Options) {
 
   study = Study(plant, options.gap)
   output = if options.report {
-    report.report(study, options.matches)
+    report.report(study, options.matches, options.whole)
   } else {
     chart.chart(study, options.title, options.matches)
   }

@@ -283,3 +283,167 @@ test "--matches refuses a bad name or a 201st flow, and prints and saves nothing
     }
   })
 }
+
+// Expects `--whole` to give this report of these rows.
+fn expect_whole(options: Str, rows: Str, expected: Str) {
+  with_tool(() => {
+    input = "name,start,target,heat_per_degree\n{rows}\n"
+    expect run_command("--report --whole {options}", input: input)
+      == CommandResult { stdout: "{expected}\n" }
+  })
+}
+
+test "--whole rounds the brickworks' halves up" with scenarios {
+  rows = """
+    Kiln exhaust,260,120,3.2
+    Cooling-zone air,340,140,1.5
+    Dryer exhaust,85,45,7.5
+    Compressor oil,90,60,2.4
+    Dryer air,15,170,3.4
+    Combustion air,15,300,1.1
+    Preheater air,130,240,2.8
+    Wash water,12,60,1.75
+    """
+  expected = """
+    Smallest gap:     20 °C
+    Hot flows give:   1,120 kW
+    Cold flows need:  1,233 kW
+    Heat recovered:   1,069 kW
+    Outside heating:  164 kW
+    Outside cooling:  51 kW
+    Pinch: 85 °C hot, 65 °C cold
+    """
+  expect_whole("--gap 20", rows, expected)
+}
+
+test "--whole leaves the gap and the temperatures their decimals" with scenarios {
+  rows = """
+    Oil,100,50.25,1.0001
+    "Wash water, line 2",0,30.01,0.9999
+    Mould dryer,140,150,1
+    """
+  expected = """
+    Smallest gap:     10.5 °C
+    Hot flows give:   50 kW
+    Cold flows need:  40 kW
+    Heat recovered:   30 kW
+    Outside heating:  10 kW
+    Outside cooling:  20 kW
+    Pinch: 100 °C hot, 89.5 °C cold
+    """
+  expect_whole("--gap 10.5", rows, expected)
+}
+
+test "--whole leaves whole figures and tied pinches as they are" with scenarios {
+  rows = """
+    Flue gas,260,30,2
+    Wash water,40,80,3
+    Dryer air,80,120,1
+    Slip heating,120,160,3
+    Mould dryer,160,200,1
+    Combustion air,200,280,2
+    """
+  expected = """
+    Smallest gap:     10 °C
+    Hot flows give:   460 kW
+    Cold flows need:  480 kW
+    Heat recovered:   420 kW
+    Outside heating:  60 kW
+    Outside cooling:  40 kW
+    Pinch 1: 50 °C hot, 40 °C cold
+    Pinch 2: 130 °C hot, 120 °C cold
+    Pinch 3: 210 to 260 °C hot, 200 to 250 °C cold
+    """
+  expect_whole("", rows, expected)
+}
+
+test "--whole can round up to a thousand, and keeps the reason for no pinch" with scenarios {
+  rows = """
+    Kiln exhaust,400,150,6.0032
+    Dryer air,20,120,9.996
+    """
+  expected = """
+    Smallest gap:     10 °C
+    Hot flows give:   1,501 kW
+    Cold flows need:  1,000 kW
+    Heat recovered:   1,000 kW
+    Outside heating:  0 kW
+    Outside cooling:  501 kW
+    No pinch: the cold flows get all that they need before the gap closes to 10 °C.
+    """
+  expect_whole("", rows, expected)
+}
+
+test "a plant whose cooling is written as 0 kW keeps its pinch" with scenarios {
+  rows = """
+    Flue gas,150,49.8,2
+    Wash water,40,160,2.5
+    """
+  expected = """
+    Smallest gap:     10 °C
+    Hot flows give:   200 kW
+    Cold flows need:  300 kW
+    Heat recovered:   200 kW
+    Outside heating:  100 kW
+    Outside cooling:  0 kW
+    Pinch: 50 °C hot, 40 °C cold
+    """
+  expect_whole("", rows, expected)
+}
+
+test "--whole rounds each side of a plant that recovers nothing" with scenarios {
+  rows = """
+    Dryer air,80,120,2.0125
+    Rinse water,60,30,4.0166
+    """
+  expected = """
+    Smallest gap:     10 °C
+    Hot flows give:   120 kW
+    Cold flows need:  81 kW
+    Heat recovered:   0 kW
+    Outside heating:  81 kW
+    Outside cooling:  120 kW
+    No pinch: no hot flow starts as much as 10 °C above a cold one.
+    """
+  expect_whole("", rows, expected)
+}
+
+test "--whole doesn't write 10.5 + 10.5 = 21 as 11 + 11 = 21" with scenarios {
+  rows = """
+    Oil,110,100,1.05
+    Air,20,40,1.05
+    """
+  expected = """
+    Smallest gap:     10 °C
+    Hot flows give:   11 kW
+    Cold flows need:  21 kW
+    Heat recovered:   11 kW
+    Outside heating:  10 kW
+    Outside cooling:  0 kW
+    No pinch: all of the hot flows' heat is reused before the gap closes to 10 °C.
+    """
+  expect_whole("", rows, expected)
+}
+
+test "--whole with --matches is a wrong option, which prints and saves nothing" with scenarios {
+  input = "name,start,target,heat_per_degree\nKiln exhaust,260,120,3.2\nDryer air,15,170,3.4\n"
+  with_tool(() => {
+    for options in [
+      "--report --whole --matches",
+      "--matches --whole -o out",
+      "x --whole --matches",
+    ] {
+      result = run_command(options, input: input)
+      expect result.exit_code == 2 and result.stdout == ""
+      expect result.stderr.contains("--whole can't be used with --matches")
+    }
+
+    expect read_file("out") is none
+  })
+}
+
+test "--help lists --whole" with scenarios {
+  with_tool(() => {
+    expect run_command("--help").stdout.lines().any(line => line.trim().starts_with("--whole "))
+  })
+}

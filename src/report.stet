@@ -1,18 +1,19 @@
 // A study in words. The chart uses the same words for its pinches and its matches.
+import ./figures { heat_figures }
 import ./matches { Match, Part, find_matches }
 import ./pinches { Pinch }
 import ./study { Study }
 import ./units { Degrees, Gap, celsius, figure, kilowatts }
 
-pub fn report(study: Study, with_matches: Bool = false) -> Text {
-  balance = study.balance
+pub fn report(study: Study, with_matches: Bool = false, whole: Bool = false) -> Text {
+  heat = heat_figures(study, whole)
   lines = [
     "Smallest gap:     {celsius(study.gap)}",
-    "Hot flows give:   {kilowatts(study.hot.total())}",
-    "Cold flows need:  {kilowatts(study.cold.total())}",
-    "Heat recovered:   {kilowatts(balance.recovered)}",
-    "Outside heating:  {kilowatts(balance.heating)}",
-    "Outside cooling:  {kilowatts(balance.cooling)}",
+    "Hot flows give:   {kilowatts(heat.given)}",
+    "Cold flows need:  {kilowatts(heat.needed)}",
+    "Heat recovered:   {kilowatts(heat.recovered)}",
+    "Outside heating:  {kilowatts(heat.heating)}",
+    "Outside cooling:  {kilowatts(heat.cooling)}",
   ]
   figures = (lines.join("\n") + "\n") + pinch_lines(study).join("\n") + "\n"
   if with_matches { "{figures}\n{matches_report(study)}" } else { figures }
