@@ -2,6 +2,7 @@
 import markup
 import unicode
 import ./curves_panel { curves_plot, draw_backdrop, draw_curves }
+import ./figures { heat_figures }
 import ./matches_panel { add_matches }
 import ./pinch_marks { draw_pinch_bands, draw_pinches }
 import ./report { pinch_lines }
@@ -18,8 +19,9 @@ const margin = 48.0
 const curves_area = Rect { left: 120, top: 190, width: 750, height: 440 }
 const savings_area = Rect { ..curves_area, top: curves_area.bottom() + 130, height: 190 }
 
-pub fn chart(study: Study, title: Str, with_matches: Bool = false) -> Text {
-  summary = "{kilowatts(study.balance.recovered)} of heat can be reused with a gap of at least {celsius(study.gap)}."
+pub fn chart(study: Study, title: Str, with_matches: Bool = false, whole: Bool = false) -> Text {
+  written = heat_figures(study, whole)
+  summary = "{kilowatts(written.recovered)} of heat can be reused with a gap of at least {celsius(study.gap)}."
   heading = unicode.truncate(title, 70)
   heading_size = svg.fit(heading, 26, room: width - 2 * margin).font_size
   var body = svg.sized_text("title", point(margin, 56), heading, heading_size)
@@ -34,7 +36,7 @@ pub fn chart(study: Study, title: Str, with_matches: Bool = false) -> Text {
   body.add(svg.text("summary", point(margin, 109), pinch_summary))
 
   plot = curves_plot(study, curves_area)
-  body.add(draw_backdrop(study, plot))
+  body.add(draw_backdrop(study, written, plot))
   body.add(draw_pinch_bands(study, plot))
   body.add(draw_curves(study, plot))
   body.add(draw_pinches(study, plot))
@@ -43,10 +45,10 @@ pub fn chart(study: Study, title: Str, with_matches: Bool = false) -> Text {
   body.add(
     svg.text("heading", point(margin, savings_area.top - 44), "How the savings change with the gap")
   )
-  body.add(draw_savings(study, savings_area))
+  body.add(draw_savings(study, written, savings_area))
   balances_area = beside(savings_area)
   body.add(svg.text("heading", point(balances_area.left, balances_area.top - 44), "Heat balance"))
-  body.add(draw_balances(study, balances_area))
+  body.add(draw_balances(written, balances_area))
 
   var height = savings_area.bottom() + 80
   if pinch_list.size > 1 {

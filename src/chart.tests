@@ -3,7 +3,7 @@ import ./flows { Flow, Plant }
 import ./picture {
   attribute, boxes, elements, font_sizes, measured_words, number, real_width, shapes, writings,
 }
-import ./samples { Shape, SmallFlows, Step, flow, flows_of, textbook_plant }
+import ./samples { ScaledPlant, Shape, SmallFlows, Step, flow, flows_of, textbook_plant }
 import ./svg { Point }
 import ./units { Degrees, Gap, Heat }
 
@@ -304,4 +304,59 @@ test "any plant that's accepted is drawn inside the picture" (
       expect shape.all(at => area.contains(Rect { left: at.x, top: at.y, width: 0, height: 0 }))
     }
   }
+}
+
+// The words of every text that has a heat figure in it, in the order that they're drawn.
+fn heat_words(picture: Str) -> List<Text> {
+  picture.lines().filter(line => line.contains(" kW")).map(line => {
+    (_, some(rest)) = line.cut('>') else panic("the tag is closed")
+    Text(rest.cut('<').0)
+  })
+}
+
+// Expects the chart to write the report's figures, and to be the exact chart in all else.
+fn expect_whole_chart(study: Study) {
+  figures = report.report(study, whole: true).lines()[1..6].map(line => Text(line[18..]))
+  [given, needed, recovered, heating, cooling] = figures else panic("there are five figures")
+  expect figures.all(words => not words.contains("."))
+
+  picture = chart(study, "", whole: true)
+  headline = "{recovered} of heat can be reused with a gap of at least {celsius(study.gap)}."
+  expect heat_words(picture) == [
+    "{headline}",
+    "{headline}",
+    "{cooling}",
+    "{recovered}",
+    "{heating}",
+    "{recovered} at {celsius(study.gap)}",
+    "{recovered}",
+    "{heating}",
+    "{needed}",
+    "{recovered}",
+    "{cooling}",
+    "{given}",
+  ]
+
+  exact = chart(study, "")
+  expect picture.lines().filter(line => not line.contains(" kW"))
+    == exact.lines().filter(line => not line.contains(" kW"))
+}
+
+test "in whole kW, any chart has the report's figures and the exact drawing" (plant: ScaledPlant) {
+  expect_whole_chart(plant.study())
+}
+
+test "in whole kW, the sums add up even where the nearest figures wouldn't" {
+  hot = [flow(0, 1, 30.5), flow(100, 101, 10.5)]
+  study = Study(Plant { hot, cold: [flow(50, 51, 10.5), flow(200, 201, 20.5)] }, 10.25)
+  expect_whole_chart(study)
+  expect heat_words(chart(study, "", whole: true)).last_items(6)
+    == ["11 kW", "20 kW", "31 kW", "11 kW", "30 kW", "41 kW"]
+}
+
+test "heat that's written as 0 kW is still shaded" {
+  study = Study(Plant { hot: [flow(50, 90, 0.01)], cold: [flow(20, 60, 0.011)] }, 10)
+  expect_whole_chart(study)
+  picture = chart(study, "", whole: true)
+  expect picture.contains("<desc>0 kW of heat") and shapes(picture, "shading").size == 1
 }

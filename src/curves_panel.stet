@@ -1,6 +1,7 @@
 // The main panel: both curves after the slide, with the heat between them shaded.
 import markup
 import ./curve { Corner, Curve }
+import ./figures { Figures }
 import ./plot { Axis, Plot }
 import ./study { Study }
 import ./svg { Point, Rect, Segment, point }
@@ -24,9 +25,9 @@ pub fn curves_plot(study: Study, area: Rect) -> CurvesPlot {
 }
 
 // Draws all that goes behind the curves.
-pub fn draw_backdrop(study: Study, plot: CurvesPlot) -> Html {
+pub fn draw_backdrop(study: Study, written: Figures, plot: CurvesPlot) -> Html {
   cooling = study.balance.cooling
-  var out = zones(study, plot)
+  var out = zones(study, written, plot)
   out.add(plot.frame())
   if study.balance.recovered > 0 {
     above = section(plot, study.hot, 0, from: cooling, to: study.hot.total())
@@ -64,26 +65,27 @@ fn segments(plot: CurvesPlot, curve: Curve, offset: Heat) -> List<Segment> {
 
 // Tints the three parts of the heat axis, and gives their amounts above the plot. The labels have
 // fixed places, since a part may be too narrow for its own.
-fn zones(study: Study, plot: CurvesPlot) -> Html {
+fn zones(study: Study, written: Figures, plot: CurvesPlot) -> Html {
   area = plot.area
   balance = study.balance
   var out: Html = "", start: Heat = 0
-  for (class, name, heat, x, anchor) in [
-    ("cooling", "Outside cooling", balance.cooling, area.left, svg.Anchor.start),
+  for (class, name, heat, amount, x, anchor) in [
+    ("cooling", "Outside cooling", balance.cooling, written.cooling, area.left, svg.Anchor.start),
     (
       "recovered",
       "Heat recovered",
       balance.recovered,
+      written.recovered,
       area.left + area.width / 2,
       svg.Anchor.middle,
     ),
-    ("heating", "Outside heating", balance.heating, area.right(), svg.Anchor.end),
+    ("heating", "Outside heating", balance.heating, written.heating, area.right(), svg.Anchor.end),
   ] {
     zone = Rect { ..area, left: plot.x(start), width: plot.x(start + heat) - plot.x(start) }
     out.add(svg.rect("zone {class}", zone))
     out.add(svg.rect(class, Rect { ..zone, top: area.top - 6, height: 6 }))
     out.add(svg.text(class, point(x, area.top - 34), name, anchor))
-    out.add(svg.text("heading {class}", point(x, area.top - 15), kilowatts(heat), anchor))
+    out.add(svg.text("heading {class}", point(x, area.top - 15), kilowatts(amount), anchor))
     start += heat
   }
 

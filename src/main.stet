@@ -57,7 +57,7 @@ fn run(options: Options) {
   output = if options.report {
     report.report(study, options.matches, options.whole)
   } else {
-    chart.chart(study, options.title, options.matches)
+    chart.chart(study, options.title, options.matches, options.whole)
   }
 
   io.save_or_print(options.out?.path(), add => add(output)) catch e {

@@ -425,6 +425,13 @@ test "--whole doesn't write 10.5 + 10.5 = 21 as 11 + 11 = 21" with scenarios {
   expect_whole("", rows, expected)
 }
 
+test "--whole rounds the chart's figures too" with scenarios {
+  with_tool(() => {
+    picture = run_command("in.csv --gap 20.5 --whole").stdout
+    expect picture.contains(">403 kW at 20.5 °C<") and not picture.contains("402.75 kW")
+  })
+}
+
 test "--whole with --matches is a wrong option, which prints and saves nothing" with scenarios {
   input = "name,start,target,heat_per_degree\nKiln exhaust,260,120,3.2\nDryer air,15,170,3.4\n"
   with_tool(() => {

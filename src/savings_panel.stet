@@ -1,12 +1,13 @@
 // The lower panel: the heat that's recovered at each gap, with the chosen gap marked.
 import markup
+import ./figures { Figures }
 import ./plot { Axis, Plot }
 import ./savings { sample_savings }
 import ./study { Study }
 import ./svg { Rect, point }
 import ./units { Degrees, Heat, celsius, kilowatts }
 
-pub fn draw_savings(study: Study, area: Rect) -> Html {
+pub fn draw_savings(study: Study, written: Figures, area: Rect) -> Html {
   samples = sample_savings(study)
   most = samples[0].balance.recovered
   plot = Plot {
@@ -31,7 +32,7 @@ pub fn draw_savings(study: Study, area: Rect) -> Html {
   chosen = plot.at(study.gap, study.balance.recovered)
   out.add(svg.line("chosen", [point(chosen.x, area.bottom()), point(chosen.x, area.top - 6)]))
   out.add(svg.dot("chosen-dot", chosen, 6))
-  caption = "{kilowatts(study.balance.recovered)} at {celsius(study.gap)}"
+  caption = "{kilowatts(written.recovered)} at {celsius(study.gap)}"
   half = svg.text_width(caption, 15) / 2
   middle = chosen.x.clamp(area.left + half, area.right() - half)
   out.add(svg.text("heading recovered", point(middle, area.top - 12), caption, :middle))

@@ -2,6 +2,7 @@
 import markup
 import unicode
 import ./curves_panel { CurvesPlot }
+import ./figures { Figures }
 import ./flows { Flow, Side }
 import ./study { Study }
 import ./svg { Rect, point }
@@ -55,17 +56,16 @@ fn arrow(flow: Flow, side: Side, plot: CurvesPlot, lane: Rect) -> Html {
 }
 
 // Writes out both balances as sums, which a reader can check.
-pub fn draw_balances(study: Study, area: Rect) -> Html {
-  balance = study.balance
+pub fn draw_balances(written: Figures, area: Rect) -> Html {
   var out = sum(area, [
-    ("recovered", "Recovered", balance.recovered),
-    ("heating", "+ Outside heating", balance.heating),
-    ("cold", "= Cold flows need", study.cold.total()),
+    ("recovered", "Recovered", written.recovered),
+    ("heating", "+ Outside heating", written.heating),
+    ("cold", "= Cold flows need", written.needed),
   ])
   out.add(sum(Rect { ..area, top: area.top + area.height / 2 + 10 }, [
-    ("recovered", "Recovered", balance.recovered),
-    ("cooling", "+ Outside cooling", balance.cooling),
-    ("hot", "= Hot flows give", study.hot.total()),
+    ("recovered", "Recovered", written.recovered),
+    ("cooling", "+ Outside cooling", written.cooling),
+    ("hot", "= Hot flows give", written.given),
   ]))
   out
 }
