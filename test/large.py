@@ -5,7 +5,7 @@ import os
 import random
 import subprocess
 import xml.etree.ElementTree as ElementTree
-from decimal import Decimal
+from decimal import ROUND_HALF_UP, Decimal
 
 GAP = Decimal("12.5")
 
@@ -48,6 +48,26 @@ def check(flows):
 
     picture = ElementTree.fromstring(run(flows))
     assert sum(element.get("class") == "pinch" for element in picture) == len(pinches)
+
+    check_whole(flows, report)
+
+
+def check_whole(flows, exact_report):
+    lines = run(flows, "--report", "--whole").replace(",", "").splitlines()
+    report = dict(line.split(":") for line in lines)
+    names = ["Hot flows give", "Cold flows need", "Heat recovered", "Outside heating", "Outside cooling"]
+    whole = [int(report.pop(name).split()[0]) for name in names]
+    exact = [Decimal(exact_report[name].split()[0]) for name in names]
+    assert report == {name: words for name, words in exact_report.items() if name not in names}
+    assert all(abs(a - b) < 1 for a, b in zip(whole, exact))
+    assert whole[:3] == [heat.quantize(1, ROUND_HALF_UP) for heat in exact[:3]]
+
+    given, needed, recovered, heating, cooling = whole
+    assert recovered + heating == needed and recovered + cooling == given
+
+    picture = ElementTree.fromstring(run(flows, "--whole"))
+    written = {element.text.split()[0] for element in picture if " kW" in (element.text or "")}
+    assert written == {f"{heat:,}" for heat in whole}
 
 
 def random_flow(generator, is_hot):
