@@ -4,6 +4,7 @@
 - With `--whole`, may a written balance be 1 kW out? The ticket rounds each figure to the nearest kW,
   which would write 10.5 + 10.5 = 21 as "11 kW + 11 kW = 21 kW", and break rule 1. I've kept rule 1,
   so on just those plants the outside heating or cooling is rounded the other way: 11 + 10 = 21.
+  That's about one plant in three, among those whose figures have decimals.
 
 ## Rules that must always hold
 1. The heat recovered plus the outside heating is exactly what the cold flows need, and the heat
