@@ -74,6 +74,52 @@ test "each failure has its message and its exit code" with scenarios {
   })
 }
 
+test "ditto marks that would join two rows are refused" with scenarios {
+  notes = """
+    name,start,target,heat_per_degree,notes
+    Flue,200,100,1,measured
+    Kiln,300,100,2,"
+    Oil,250,100,4,"
+    Dryer,20,150,8,guess
+
+    """
+  names = "name,start,target,heat_per_degree\r\n"
+    + "Flue,200,100,1\r\n\",300,100,2\r\n\",250,100,4\r\nDryer,20,150,8\r\n"
+  refused = refusal(1, "line 3: a stray quote may have joined rows, so check any \" in this one")
+  with_tool(() => {
+    expect run_command("--report", input: notes) == refused
+    expect run_command("", input: names) == refused
+    expect run_command("--report", input: notes.replace("\"", "")).stdout
+      .contains("Heat recovered:   1,040 kW")
+  })
+}
+
+test "notes may have commas, quotes and line ends, and names are free without --matches"
+    with scenarios {
+  input = """
+    name,start,target,heat_per_degree,notes
+    Flue,200,100,1,"May, June, July,
+    and August, by meter"
+    Outside heating,300,100,2,"a, b, c, d, e, f"
+    Dryer air,20,150,3,"6"" duct"
+    Dryer  air,20,150,5,
+
+    """
+  stdout = """
+    Smallest gap:     10 °C
+    Hot flows give:   500 kW
+    Cold flows need:  1,040 kW
+    Heat recovered:   500 kW
+    Outside heating:  540 kW
+    Outside cooling:  0 kW
+    No pinch: all of the hot flows' heat is reused before the gap closes to 10 °C.
+
+    """
+  with_tool(() => {
+    expect run_command("--report", input: input) == CommandResult { stdout }
+  })
+}
+
 test "the list of flows is never overwritten" with scenarios {
   with_tool(() => {
     expect run_command("in.csv -o ./in.csv")
