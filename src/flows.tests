@@ -154,3 +154,51 @@ fn add_line(edit text: Text, cells: [Text; 4], turn: u8) {
   first = Int(turn) % 4
   text.add((quoted[first..] + quoted[..first]).join(",") + "\n")
 }
+
+// What she might type for a name or a note, with no thought for the rules of CSV.
+table Typed   | words: Str | is_stray: Bool {
+  plain       | "x"        | false
+  empty       | ""         | false
+  quoted      | "\"x, y\"" | false
+  ditto       | "\""       | true
+  opens_quote | "\"x"      | true
+  inches      | "6\""      | true
+}
+
+// Each line is a hot flow with a name and two notes. `turn` chooses the column that comes first.
+fn expect_no_flow_lost(lines: [[Typed; 3]], turn: Int, line_end: Str) {
+  var rows: List<List<Text>> = [["name", "start", "target", "heat_per_degree", "a", "b"]]
+  for at, [name, a, b] in lines {
+    rows.push([name.words, "90", "40", "{at + 2}", a.words, b.words])
+  }
+
+  rows += [["hot", "90", "40", "1", "", ""], ["cold", "20", "70", "1", "", ""]]
+  text = rows.map(cells => (cells[turn..] + cells[..turn]).join(",")).join(line_end)
+  plant = parse_plant(text) catch _ {
+    expect lines.any(line => line.any(cell => cell.is_stray))
+    return
+  }
+
+  expect plant.hot.size == lines.size + 1 and plant.cold.size == 1
+}
+
+test "whatever is typed in two lines, each is read as a flow or the list is refused" {
+  turn = each(0..6)
+  var lines = List<[Typed; 3]>()
+  for name in Typed.all {
+    for a in Typed.all {
+      for b in Typed.all { lines.push([name, a, b]) }
+    }
+  }
+
+  for first in lines {
+    for second in lines { expect_no_flow_lost([first, second], turn, "\n") }
+  }
+}
+
+test "however many lines are typed, each is read as a flow or the list is refused" (
+  lines: List<[Typed; 3]>,
+  turn: u8,
+) {
+  expect_no_flow_lost(lines, Int(turn) % 6, each("\n", "\r\n", "\n\n"))
+}
