@@ -5,6 +5,11 @@
   which would write 10.5 + 10.5 = 21 as "11 kW + 11 kW = 21 kW", and break rule 1. I've kept rule 1,
   so on just those plants the outside heating or cooling is rounded the other way: 11 + 10 = 21.
   That's about one plant in three, among those whose figures have decimals.
+- Does a comma that ends a line count toward the limit on a cell's commas? The ticket refuses a cell
+  with a line end and four commas, under a header of five cells. But its third case accepts
+  `"May, June, July,⏎and August, by meter"`, which is such a cell. I've kept the case, by not counting
+  one comma that ends a line. Rule 10 holds either way. To count it, remove `punctuation` from
+  `could_hold_a_row` in src/flows.stet.
 
 ## Rules that must always hold
 1. The heat recovered plus the outside heating is exactly what the cold flows need, and the heat
@@ -20,6 +25,7 @@
    exactly the heat recovered.
 8. All the matches can be made at once, with no heat passing across less than my gap.
 9. With `--whole`, every heat figure is a whole number, and is less than 1 kW from the exact one.
+10. If each line that I typed has the header's number of cells, no flow is left out without a refusal.
 
 ## Other rules
 - The savings are the heat recovered, in kW, and have no price.
@@ -31,6 +37,7 @@
   target, is refused. Boiling or condensing can be listed as a large rate over 0.01 °C.
 - Columns may be in any order and any case. Other columns, and blank rows, are ignored. Any other row
   needs as many cells as the header, and none of the four columns may be named twice.
+- The limit on a cell's commas goes for the header's own cells too, and a lone CR counts as a line end.
 - A range of temperatures with no flow in it is a dotted upright part of its curve, and can be pinched.
   So a pinch may be named at a temperature where one side has no flow.
 - Curves that stay exactly the gap apart for a stretch have one pinch there, marked at both ends.

@@ -19,6 +19,7 @@ pub data InvalidFlows { line: Int?, problem: Problem }
 
 pub table Problem | message: Str {
   missing_column  | "the first row has to name the columns name, start, target and heat_per_degree"
+  joined_rows     | "a stray quote may have joined rows, so check any \" in this one"
   bad_start       | "start has to be from -273.15 to 1,000,000, with at most 2 decimal places"
   bad_target      | "target has to be from -273.15 to 1,000,000, with at most 2 decimal places"
   bad_rate        | "heat_per_degree has to be a number above 0, with at most 4 decimal places"
@@ -57,6 +58,7 @@ pub fn parse_plant(text: Str, for_matches: Bool = false) -> Plant {
   while next_filled_row(edit rows) {
     invariant 0 <= total <= max_total_heat.units and total == total_heat(hot) + total_heat(cold)
 
+    refuse_joined_rows(rows, header_size: columns.count)
     if rows.row.size != columns.count {
       fail csv.ParseError { line: rows.line, kind: :wrong_cell_count }
     }
@@ -110,6 +112,33 @@ fn next_filled_row(edit rows: csv.Reader) -> Bool {
   false
 }
 
+const line_ends = ascii_set("\r\n")
+
+// CSV reads all that's between two stray quotes, such as ditto marks, as one cell.
+fn refuse_joined_rows(rows: csv.Reader, header_size: Size) {
+  if not rows.row.any(cell => has_line_end(cell)) { return }
+
+  commas = header_size - 1
+  if rows.row.any(cell => could_hold_a_row(cell, commas)) or could_be_rows(rows.row, commas) {
+    fail InvalidFlows { line: rows.line, problem: :joined_rows }
+  }
+}
+
+fn has_line_end(cell: Str) -> Bool { cell.find_in(line_ends) is not none }
+
+// One comma that ends a line is taken for punctuation.
+fn could_hold_a_row(cell: Str, commas: Int) -> Bool {
+  punctuation = if cell.contains(",\n") or cell.contains(",\r") { 1 } else { 0 }
+  has_line_end(cell) and cell.count(",") - punctuation >= commas
+}
+
+// Several stray quotes can share a lost row's commas out among cells, so this looks at whole lines.
+fn could_be_rows(row: [Text], commas: Int) -> Bool {
+  typed = row.join(",")
+  lines = typed.split_in(line_ends).filter(line => not line.is_blank())
+  lines.size > 1 and lines.all(line => line.count(",") >= commas)
+}
+
 // How many cells a row has, and where the four that are needed are.
 data Columns { count: Size, name: Size, start: Size, target: Size, rate: Size }
   where name < count and start < count and target < count and rate < count
@@ -118,6 +147,7 @@ data Columns { count: Size, name: Size, start: Size, target: Size, rate: Size }
 // ignored columns with one name.
 fn read_header(edit rows: csv.Reader) -> Columns {
   if not next_filled_row(edit rows) { fail InvalidFlows { line: none, problem: :missing_column } }
+  refuse_joined_rows(rows, header_size: rows.row.size)
   names = rows.row.map(name => name.trim().lower_ascii())
   Columns {
     count: names.size,

@@ -136,8 +136,12 @@ test "every flow is read back exactly, even one that's listed twice" (rows: Rows
   add_line(edit text, ["b", "10", "50", "2"], turn)
   for row in rows + rows.last_items(1) {
     if row.start == row.target { continue }
-    add_line(edit text, [row.name, "{row.start}", "{row.target}", "{row.rate}"], turn)
-    name = row.name.trim()
+
+    // A name with a line end and three commas may be refused as joined rows.
+    is_like_rows = (row.name.has('\n') or row.name.has('\r')) and row.name.count(",") >= 3
+    written: Text = if is_like_rows { row.name.replace(",", ";") } else { row.name }
+    add_line(edit text, [written, "{row.start}", "{row.target}", "{row.rate}"], turn)
+    name = written.trim()
     if row.start > row.target {
       expected.hot.push(Flow { name, low: row.target, high: row.start, rate: row.rate })
     } else {
@@ -153,6 +157,37 @@ fn add_line(edit text: Text, cells: [Text; 4], turn: u8) {
   quoted = cells.map(cell => "\"" + cell.replace("\"", "\"\"") + "\"")
   first = Int(turn) % 4
   text.add((quoted[first..] + quoted[..first]).join(",") + "\n")
+}
+
+fn list_with_note(note: Str) -> Text {
+  "{header.trim()},notes\n\na,100,20,1,\"{note}\"\nb,10,50,2,\n"
+}
+
+test "a cell with a line end and the header's four commas is refused, by its row's first line" {
+  note = each("a,b,c,d,e\nf", "a,b\r\nc,d,e,f", "\ra,b,c,d,e", "a,b,\nc,\nd,e,f")
+  expect parse_plant(list_with_note(note)) fails InvalidFlows { line: 3, problem: :joined_rows }
+}
+
+test "a cell with fewer commas or no line end is read, and one comma that ends a line is free" {
+  note = each("a,b,c,d\ne", "a\n\n", "a,b,c,d,e,f", "a,b,c,\nd,e", "a,b,c,\r\nd,e")
+  expect parse_plant(list_with_note(note)) == two_flows
+}
+
+test "stray quotes are named as the cause, even in the header or a row of the wrong length" {
+  (text, line) = each(
+    ("{header.trim()},\"\nc,90,30,1,\"\na,100,20,1,\nb,10,50,2,\n", 1),
+    ("{header}\",90,30,1\nc,90,30,1\"\na,100,20,1\nb,10,50,2\n", 2),
+    ("{header},,\",a\n,,,b\"\n", 2),
+  )
+  expect parse_plant(text) fails InvalidFlows { line, problem: :joined_rows }
+}
+
+test "rows are refused as joined even if no one cell has enough commas" {
+  rows = "a,100,20,1,\",\",\"\nc,90,30,1,x,\",y\nb,10,50,2,,,\n"
+  expect parse_plant("{header.trim()},p,q,r\n{rows}") fails InvalidFlows {
+    line: 2,
+    problem: :joined_rows,
+  }
 }
 
 // What she might type for a name or a note, with no thought for the rules of CSV.
