@@ -136,6 +136,36 @@ test "the list of flows isn't overwritten when it comes by standard input" with 
   })
 }
 
+test "a list of flows isn't overwritten when it's filtered on its way in" with scenarios {
+  with_tool(() => {
+    expect run_command("-o in.csv", input: textbook.replace("Feed,20,135,2\n", ""))
+      == refusal(2, "--out would overwrite a list of flows")
+    expect read_file("in.csv") == textbook
+  })
+}
+
+test "another plant's list of flows isn't overwritten" with scenarios {
+  other = "\nTarget,Name,Notes,START,heat_per_degree\n"
+    + "120,Kiln exhaust,measured,260,3\n170,Dryer air,,20,2\n"
+  stdout = """
+    Smallest gap:     10 °C
+    Hot flows give:   420 kW
+    Cold flows need:  300 kW
+    Heat recovered:   300 kW
+    Outside heating:  0 kW
+    Outside cooling:  120 kW
+    No pinch: the cold flows get all that they need before the gap closes to 10 °C.
+
+    """
+  with_tool(() => {
+    write_file("a.csv", "name,start,target,heat_per_degree\nFlue,200,100,1\nWash water,20,60,1\n")
+    write_file("b.csv", other)
+    expect run_command("a.csv -o b.csv") == refusal(2, "--out would overwrite a list of flows")
+    expect read_file("b.csv") == other
+    expect run_command("b.csv --report") == CommandResult { stdout }
+  })
+}
+
 test "whatever fails, a saved file is the old one or the new one" with scenarios {
   with_tool(() => {
     write_file("out", "old")
