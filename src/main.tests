@@ -1,6 +1,7 @@
 // These tests run the real main on a simulated machine.
 import server/scenarios {
-  CommandResult, check_all_or_nothing, read_file, run_command, start_command, write_file,
+  CommandResult, check_all_or_nothing, read_file, read_file_bytes, run_command, start_command,
+  write_file,
 }
 
 const textbook = """
@@ -163,6 +164,71 @@ test "another plant's list of flows isn't overwritten" with scenarios {
     expect run_command("a.csv -o b.csv") == refusal(2, "--out would overwrite a list of flows")
     expect read_file("b.csv") == other
     expect run_command("b.csv --report") == CommandResult { stdout }
+  })
+}
+
+type Spelling = plain | capitals | padded | quoted
+
+table Extra | cell: Str {
+  notes     | "notes"
+  empty     | ""
+  two_lines | "\"a, \"\"b\"\"\nc\""
+}
+
+table Blank | row: Str {
+  empty     | ""
+  spaces    | " \t\u{a0}"
+  commas    | ",, ,"
+  quoted    | "\"\n\",\"\""
+}
+
+// The top of a file, in the forms that are accepted as input.
+data Top {
+  has_byte_order_mark: Bool,
+  blanks: List<Blank>,
+  spellings: [Spelling; 4],
+  extras: List<Extra>,
+  turn: u8,
+  has_returns: Bool,
+}
+
+fn Top.text(self, columns: [Str; 4]) -> Text {
+  var cells = @extras.map(extra => Text(extra.cell))
+  for at, column in columns {
+    cells.push(match @spellings[at] {
+      :plain => Text(column)
+      :capitals => column.upper_ascii()
+      :padded => " {column}\t"
+      :quoted => "\"{column}\""
+    })
+  }
+
+  first = Int(@turn) % cells.size
+  rows = @blanks.map(blank => Text(blank.row)) + [(cells[first..] + cells[..first]).join(",")]
+  mark = if @has_byte_order_mark { "\u{feff}" } else { "" }
+  mark + rows.map(row => row + (if @has_returns { "\r\n" } else { "\n" })).join("")
+}
+
+const needed_columns: [Str; 4] = ["name", "start", "target", "heat_per_degree"]
+
+test "a file that starts with the four columns is kept, whatever follows" (top: Top, rest: List<u8>)
+    with scenarios {
+  list = concat([top.text(needed_columns), rest])
+  with_tool(() => {
+    write_file("out", list)
+    expect run_command("in.csv --report -o out")
+      == refusal(2, "--out would overwrite a list of flows")
+    expect read_file_bytes("out") == list
+  })
+}
+
+test "a file whose first row lacks a column is replaced" (top: Top, missing: u8) with scenarios {
+  var others = needed_columns
+  others[Int(missing) % 4] = "other"
+  with_tool(() => {
+    write_file("out", top.text(others) + textbook)
+    expect run_command("in.csv --report -o out") == CommandResult {}
+    expect read_file("out") == textbook_report
   })
 }
 
