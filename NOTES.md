@@ -26,6 +26,7 @@
 8. All the matches can be made at once, with no heat passing across less than my gap.
 9. With `--whole`, every heat figure is a whole number, and is less than 1 kW from the exact one.
 10. If each line that I typed has the header's number of cells, no flow is left out without a refusal.
+11. `--out` never replaces a list of flows.
 
 ## Other rules
 - The savings are the heat recovered, in kW, and have no price.
@@ -52,9 +53,9 @@
   to the widest gap that's allowed.
 - Flows are named beside the curves only if there are at most 14. A name is cut at 40 columns, and
   the heading at 70. Either is drawn smaller if it might not fit.
-- `--out` replaces its file all at once. It refuses a file that holds exactly the list of flows that
-  was read, whether that came by name or by standard input. So it refuses an exact copy too, but no
-  other list of flows.
+- `--out` replaces its file all at once. A list of flows is kept even if its header names a column
+  twice, or isn't all UTF-8. A file that can't be read might be a list, so it's kept too, with exit
+  code 3. A mistake in the flows is reported before either.
 
 With `--whole`:
 - What the hot flows give, what the cold flows need and the heat recovered are always rounded to the

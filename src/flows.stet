@@ -104,9 +104,11 @@ fn is_line_break(char: Char) -> Bool {
 }
 
 // A spreadsheet writes an empty row as a line of commas.
+pub fn is_blank_row(row: [Text]) -> Bool { row.all(cell => cell.is_blank()) }
+
 fn next_filled_row(edit rows: csv.Reader) -> Bool {
   while rows.next() {
-    if not rows.row.all(cell => cell.is_blank()) { return true }
+    if not is_blank_row(rows.row) { return true }
   }
 
   false
@@ -148,7 +150,7 @@ data Columns { count: Size, name: Size, start: Size, target: Size, rate: Size }
 fn read_header(edit rows: csv.Reader) -> Columns {
   if not next_filled_row(edit rows) { fail InvalidFlows { line: none, problem: :missing_column } }
   refuse_joined_rows(rows, header_size: rows.row.size)
-  names = rows.row.map(name => name.trim().lower_ascii())
+  names = column_names(rows.row)
   Columns {
     count: names.size,
     name: find_column(names, "name", rows.line),
@@ -156,6 +158,14 @@ fn read_header(edit rows: csv.Reader) -> Columns {
     target: find_column(names, "target", rows.line),
     rate: find_column(names, "heat_per_degree", rows.line),
   }
+}
+
+fn column_names(row: [Text]) -> List<Text> { row.map(name => name.trim().lower_ascii()) }
+
+// This is what makes a file a list of flows, even one that has mistakes in it.
+pub fn names_every_column(row: [Text]) -> Bool {
+  names = column_names(row)
+  ["name", "start", "target", "heat_per_degree"].all(wanted => names.has(wanted))
 }
 
 fn find_column(names: [Text], wanted: Str, line: Size) -> Size {

@@ -6,7 +6,7 @@ import csv
 import io
 import system
 import ./chart
-import ./flows { parse_plant }
+import ./flows { is_blank_row, names_every_column, parse_plant }
 import ./report
 import ./study { Study }
 import ./units { Gap }
@@ -35,6 +35,10 @@ table Stage     | exit_code: u8 {
 
 type Failure { stage: Stage, message: Text }
 
+// No file is written until it's been found not to hold a list of flows.
+claim before io.save_or_print(out, _) { if out is some(path) { holds_flows(path) returned false } }
+claim never uses files except [files.read, io.save_or_print]
+
 fn run(options: Options) {
   bytes = io.reader_or_stdin(options.file?.path()).read_all() catch e {
     fail Failure { stage: :reading, message: "{e}" }
@@ -51,7 +55,7 @@ fn run(options: Options) {
     fail Failure { stage: :invalid_flows, message }
   }
 
-  if options.out is some(out) { refuse_to_overwrite(out.path(), bytes) }
+  if options.out is some(out) { refuse_to_overwrite(out.path()) }
 
   study = Study(plant, options.gap)
   output = if options.report {
@@ -65,18 +69,29 @@ fn run(options: Options) {
   }
 }
 
-// This goes by what the file holds, since nothing says which file a pipe's bytes came from.
-fn refuse_to_overwrite(out: Path, input: [u8]) {
-  holds_input = (io.stat(out) is some(stat)
-      and stat.kind is :file
-      and stat.size == input.size
-      and io.read(out) == input) catch e {
-    fail Failure { stage: :writing, message: "{e}" }
+// A file that can't be read might be a list of flows, so it's left alone too.
+fn refuse_to_overwrite(out: Path) {
+  is_list = holds_flows(out) catch e { fail Failure { stage: :writing, message: "{e}" } }
+  if is_list {
+    fail Failure { stage: :reading, message: "--out would overwrite a list of flows" }
+  }
+}
+
+// This reads no further than the first row that isn't blank, and never from a pipe or a device.
+fn holds_flows(path: Path) -> Bool {
+  if not (io.stat(path) is some(stat) and stat.kind is :file and stat.size > 0) { return false }
+
+  var file = io.reader(path), rows = csv.line_reader(',')
+  rows.max_row_bytes = system.no_limit
+  while file.read_line() is some(line) {
+    match rows.add_line(line.utf8_lossy()) {
+      :row => if not is_blank_row(rows.row) { return names_every_column(rows.row) }
+      :need_input => {}
+      :invalid(_) => return false
+    }
   }
 
-  if holds_input {
-    fail Failure { stage: :reading, message: "--out would overwrite the list of flows" }
-  }
+  false
 }
 
 fn main() -> u8 {

@@ -123,8 +123,7 @@ test "notes may have commas, quotes and line ends, and names are free without --
 
 test "the list of flows is never overwritten" with scenarios {
   with_tool(() => {
-    expect run_command("in.csv -o ./in.csv")
-      == refusal(2, "--out would overwrite the list of flows")
+    expect run_command("in.csv -o ./in.csv") == refusal(2, "--out would overwrite a list of flows")
     expect read_file("in.csv") == textbook
   })
 }
@@ -132,7 +131,7 @@ test "the list of flows is never overwritten" with scenarios {
 test "the list of flows isn't overwritten when it comes by standard input" with scenarios {
   with_tool(() => {
     expect run_command("-o in.csv", input: textbook)
-      == refusal(2, "--out would overwrite the list of flows")
+      == refusal(2, "--out would overwrite a list of flows")
     expect read_file("in.csv") == textbook
   })
 }
@@ -229,6 +228,34 @@ test "a file whose first row lacks a column is replaced" (top: Top, missing: u8)
     write_file("out", top.text(others) + textbook)
     expect run_command("in.csv --report -o out") == CommandResult {}
     expect read_file("out") == textbook_report
+  })
+}
+
+test "a list is kept however far off its header ends, and even if the header has a mistake"
+    with scenarios {
+  header = "name,start,target,heat_per_degree"
+  with_tool(() => {
+    for list in [
+      concat([header]),
+      concat([",,,\n".repeat(50_000), header]),
+      concat(["x".repeat(2_000_000), ",", header]),
+      concat([header, ",start\n"]),
+      concat([header, ",in ", [u8(0xb0)], "C\n"]),
+    ] {
+      write_file("out", list)
+      expect run_command("in.csv -o out") == refusal(2, "--out would overwrite a list of flows")
+      expect read_file_bytes("out") == list
+    }
+  })
+}
+
+test "an empty file, an earlier chart and an earlier report are replaced" with scenarios {
+  with_tool(() => {
+    write_file("out", "")
+    for options in ["", "--report", ""] {
+      expect run_command("in.csv {options} -o out") == CommandResult {}
+      expect read_file("out") == run_command("in.csv {options}").stdout
+    }
   })
 }
 
