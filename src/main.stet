@@ -36,7 +36,10 @@ table Stage     | exit_code: u8 {
 type Failure { stage: Stage, message: Text }
 
 // No file is written until it's been found not to hold a list of flows.
-claim before io.save_or_print(out, _) { if out is some(path) { holds_flows(path) returned false } }
+claim before io.save_or_print(out, _) {
+  if out is some(path) { holds_flows(path) returned false }
+}
+
 claim never uses files except [files.read, io.save_or_print]
 
 fn run(options: Options) {

@@ -453,6 +453,37 @@ test "--matches refuses a bad name or a 201st flow, and prints and saves nothing
   })
 }
 
+test "the chart's matches say which of two long names is meant" with scenarios {
+  duct = "Tunnel kiln 2 cooling zone exhaust air duct"
+  input = "name,start,target,heat_per_degree\n"
+    + "{duct} north,200,100,1\n{duct} south,300,100,2\nDryer air,20,150,3\n"
+  with_tool(() => {
+    expect run_command("--matches", input: input).stdout
+      .contains(">390 kW from {duct} south to Dryer air<")
+  })
+}
+
+test "--matches refuses a flow that's named like the outside" with scenarios {
+  input = "name,start,target,heat_per_degree\nOutside heating,100,50,1\nB,10,140,1\n"
+  with_tool(() => {
+    expect run_command("--report --matches", input: input) == refusal(
+      1,
+      "line 2: --matches keeps the names outside heating and outside cooling for the outside",
+    )
+  })
+}
+
+test "--matches refuses a name that only has more spaces than an earlier one" with scenarios {
+  input = "name,start,target,heat_per_degree\n"
+    + "Flue,200,100,3\nDryer air,20,150,1\nDryer  air,20,100,1\n"
+  with_tool(() => {
+    expect run_command("--matches", input: input) == refusal(
+      1,
+      "line 4: --matches needs a different name for every flow, and this one is repeated",
+    )
+  })
+}
+
 // Expects `--whole` to give this report of these rows.
 fn expect_whole(options: Str, rows: Str, expected: Str) {
   with_tool(() => {
