@@ -118,3 +118,57 @@ test "any names stay on the page" (giver: List<u8>, taker: List<u8>, count: u8) 
 test "a flow that's named like the outside still gets the color of recovered heat" {
   expect elements(chart_of_pair("outside heating", "outside cooling"), "bar recovered").size == 1
 }
+
+// Names are a stem and a few of these, so that they're often alike, and cut where they differ.
+table Piece | words: Str {
+  letter    | "a"
+  capital   | "A"
+  space     | " "
+  tab       | "\t"
+  ellipsis  | "…"
+  wide      | "窯"
+  outside   | "outside"
+  heating   | " heating"
+  cooling   | " cooling"
+}
+
+type Name = List<Piece> where 1 <= it.size <= 4
+type Names = List<Name> where 2 <= it.size <= 8
+
+// A viewer draws any run of spaces and tabs as one space.
+fn as_seen(words: Str) -> Text { words.words().list().join(" ") }
+
+test "no flow reads the same as another or as the outside, unless it's refused" (names: Names) {
+  stem =
+    each("", "Tunnel kiln 2 cooling zone exhaust air", "Tunnel kiln 2 cooling zone exhaust duct")
+
+  // The flows are too cool to warm each other, so each has one line, with the outside.
+  var text = "name,start,target,heat_per_degree\n", typed = List<Text>()
+  for at, pieces in names {
+    name = stem + pieces.map(piece => piece.words).join("")
+    text.add("{name},{if at % 2 == 0 { "21,20" } else { "80,81" }},1\n")
+    typed.push(as_seen(name))
+  }
+
+  plant = flows.parse_plant(text, for_matches: true) catch _ {
+    expect not are_told_apart(typed)
+    return
+  }
+
+  study = Study(plant, 10)
+  listed = report.report(study, with_matches: true).lines().filter(line => line.starts_with("  "))
+  drawn = writings(chart(study, "", with_matches: true), "match").map(line => line.words)
+  for lines in [listed.map(line => Text(line)), drawn] {
+    seen = lines.map(line => {
+      whole = as_seen(line)
+      words = whole.trim_prefix("1 kW from ")
+      Text(words.strip_suffix(" to outside cooling") else words.trim_prefix("outside heating to "))
+    })
+
+    expect seen.size == names.size and are_told_apart(seen)
+  }
+}
+
+fn are_told_apart(names: [Text]) -> Bool {
+  Set.of(names + ["", "outside heating", "outside cooling"]).size == names.size + 3
+}
