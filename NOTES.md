@@ -27,6 +27,7 @@
 9. With `--whole`, every heat figure is a whole number, and is less than 1 kW from the exact one.
 10. If each line that I typed has the header's number of cells, no flow is left out without a refusal.
 11. `--out` never replaces a list of flows.
+12. In the matches, no flow reads the same as another or as the outside, look-alike characters apart.
 
 ## Other rules
 - The savings are the heat recovered, in kW, and have no price.
@@ -83,6 +84,9 @@ With `--matches`:
   headings and lines, with names cut at 40 columns. Each line has a bar, all on one scale, in the color
   of recovered heat, outside heating or outside cooling. No text overlaps or leaves the page, so a line
   is drawn smaller if it might not fit, with a space for a tab and � for another control character.
-- A name that's blank, has a line break in it or exactly repeats an earlier one is a mistake in the
-  flows, and so is a 201st flow. Spaces and line ends around a name aren't part of it, but its case
-  is. Unicode's other spaces count as blank, and its other line breaks as line breaks.
+- The panel writes a name whole if, once cut, it would read the same as any other flow's name, hot or
+  cold, whole or cut. A cut that only a doubled space has moved counts as the same. The line isn't
+  wrapped, so very long names make it very small.
+- A name that's blank or has a line break in it is a mistake in the flows, and so is a 201st flow.
+  Spaces and line ends around a name aren't part of it. Unicode's other spaces count as blank, and its
+  other line breaks as line breaks.

@@ -31,6 +31,7 @@ pub table Problem | message: Str {
   blank_name      | "--matches needs a name for every flow, and this one is blank"
   broken_name     | "--matches can't list a name that has a line break in it"
   repeated_name   | "--matches needs a different name for every flow, and this one is repeated"
+  outside_name    | "--matches keeps the names outside heating and outside cooling for the outside"
 }
 
 InvalidFlows is Shown {
@@ -72,7 +73,7 @@ pub fn parse_plant(text: Str, for_matches: Bool = false) -> Plant {
         fail InvalidFlows { line: rows.line, problem }
       }
 
-      names.add(flow.name)
+      names.add(single_spaced(flow.name))
     }
 
     total += i128(flow.rate.units) * (flow.high - flow.low).units
@@ -95,9 +96,15 @@ fn problem_for_matches(name: Str, earlier: Set<Text>) -> Problem? {
   if earlier.size >= max_matched_flows { return :too_many_flows }
   if name.is_blank() { return :blank_name }
   if name.chars.any(char => is_line_break(char)) { return :broken_name }
-  if earlier.has(name) { return :repeated_name }
+
+  spaced = single_spaced(name)
+  if spaced.lower_ascii() is "outside heating" | "outside cooling" { return :outside_name }
+  if earlier.has(spaced) { return :repeated_name }
   none
 }
+
+// Names are compared in this form, since the chart draws any run of spaces and tabs as one space.
+pub fn single_spaced(name: Str) -> Text { name.words().list().join(" ") }
 
 fn is_line_break(char: Char) -> Bool {
   char is '\n' | '\u{b}' | '\u{c}' | '\r' | '\u{85}' | '\u{2028}' | '\u{2029}'

@@ -99,14 +99,29 @@ test "a name that can't be listed is refused by its line, but only for matches" 
     ("Kiln\u{2028}east", Problem.broken_name),
     ("a", Problem.repeated_name),
     (" b ", Problem.repeated_name),
+    ("outside heating", Problem.outside_name),
+    ("OUTSIDE Cooling", Problem.outside_name),
+    (" Outside \t heating", Problem.outside_name),
   )
   text = "{header}a,100,20,1\nb,10,50,2\n\n\"{name}\",90,30,1\n"
   expect parse_plant(text, for_matches: true) fails InvalidFlows { line: 5, problem }
   expect parse_plant(text).hot.size == 2
 }
 
-test "only an exact repeat of a name is refused" {
-  text = "{header}Dryer air,100,20,1\ndryer air,10,50,2\nDryer  air,10,50,2\nDryer,10,50,2\n"
+test "a name that differs only in its runs of spaces and tabs is a repeat, on either side" {
+  (first, second) = each(("a b", "a  b"), ("a  b", "a b"), ("a\tb", "a \t b"))
+  text = "{header}{first},100,20,1\n{second},10,50,2\n"
+  expect parse_plant(text, for_matches: true) fails InvalidFlows {
+    line: 3,
+    problem: :repeated_name,
+  }
+
+  expect parse_plant(text).cold[0].name == second
+}
+
+test "names that differ in any other way are allowed" {
+  name = each("dryer air", "Dryer", "Dryerair", "Dryer\u{a0}air", "outside heating 2", "outside")
+  text = "{header}Dryer air,100,20,1\n{name},10,50,2\n"
   expect parse_plant(text, for_matches: true) == parse_plant(text)
 }
 

@@ -55,14 +55,14 @@ test "the panel goes under the rest of the chart, which stays as it was" {
 }
 
 // Every heading, line and bar has a place of its own on the page.
-fn expect_clear_layout(picture: Str, below: F64) {
+fn expect_clear_layout(picture: Str, below: F64, least_size: F64 = 10) {
   [paper] = boxes(picture, "paper") else panic("there's one page")
   expect picture.contains("height=\"{paper.height}\" viewBox=\"0 0 {paper.width} {paper.height}\"")
 
   var places = ["recovered", "heating", "cooling"].flat_map(color => boxes(picture, "bar {color}"))
   sizes = font_sizes(picture, "match")
   for at, line in writings(picture, "match") {
-    expect sizes[at] >= 10
+    expect sizes[at] >= least_size
     places.push(place_of(line.at, real_width(line.words, sizes[at]), sizes[at]))
   }
 
@@ -100,6 +100,32 @@ test "a name is cut at 40 columns" {
   expect line_of_pair("{a}aa", "{b}窯窯") == "from {a}… to {b}…"
 }
 
+test "names are written whole if they'd be cut to the same words, even on different sides" {
+  a = "a".repeat(39)
+  (giver, taker) = each(
+    ("{a} north", "{a} south"),
+    ("{a}…", "{a}aa"),
+    ("b  {a} north", "b {a} south"),
+    ("b   {a}", "b {"a".repeat(35)}…"),
+  )
+  expect line_of_pair(giver, taker) == "from {giver} to {taker}"
+}
+
+test "only the names that would read alike are written whole" {
+  (a, b) = ("a".repeat(39), "b".repeat(39))
+  hot = ["{a} north", "{b} north", "{a} south"].map(name => Flow { ..flow(20, 21, 1), name })
+  picture = chart(Study(Plant { hot, cold: [flow(80, 81, 1)] }, 10), "", with_matches: true)
+  expect panel_words(picture)[1..4]
+    == ["{a} north", "{b}…", "{a} south"].map(name => "1 kW from {name} to outside cooling")
+}
+
+test "names that are written whole stay on the page, however long they are" {
+  name = "Æ".repeat(each(41, 100, 1000, 35_000, 120_000))
+  picture = chart_of_pair("{name}a", "{name}b")
+  expect writings(picture, "match")[0].words.ends_with(" from {name}a to {name}b")
+  expect_clear_layout(picture, below: 1000, least_size: 0.000001)
+}
+
 test "a name can't add markup, or room that isn't counted" {
   expect line_of_pair("<b>\t&", "\u{1}".repeat(500))
     == "from &lt;b&gt; &amp; to {"\u{fffd}".repeat(39)}…"
@@ -111,8 +137,14 @@ test "the widest names stay on the page" {
 }
 
 test "any names stay on the page" (giver: List<u8>, taker: List<u8>, count: u8) {
-  picture = chart_of_pair(measured_words(giver, count), measured_words(taker, count))
+  // The first letters differ, so that long names are cut.
+  picture = chart_of_pair("W" + measured_words(giver, count), "M" + measured_words(taker, count))
   expect_clear_layout(picture, below: 1000)
+}
+
+test "any names that are alike but for their ends stay on the page" (start: List<u8>, count: u8) {
+  name = measured_words(start.first_items(8), count)
+  expect_clear_layout(chart_of_pair("{name}a", "{name}b"), below: 1000, least_size: 0.000001)
 }
 
 test "a flow that's named like the outside still gets the color of recovered heat" {

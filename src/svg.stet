@@ -65,12 +65,12 @@ pub fn text(class: Str, at: Point, words: Str, anchor: Anchor = :start) -> Html 
 }
 
 pub fn sized_text(class: Str, at: Point, words: Str, font_size: F64) -> Html {
-  "<text class='{class}' x='{pixels(at.x)}' y='{pixels(at.y)}' text-anchor='start' style='font-size: {pixels(font_size)}px'>{words}</text>\n"
+  "<text class='{class}' x='{pixels(at.x)}' y='{pixels(at.y)}' text-anchor='start' style='font-size: {font_pixels(font_size)}px'>{words}</text>\n"
 }
 
 // Text that reads upward, centered on `at`.
 pub fn upright_text(class: Str, at: Point, words: Str, font_size: F64) -> Html {
-  "<text class='{class}' transform='translate({pixels(at.x)} {pixels(at.y)}) rotate(-90)' text-anchor='middle' style='font-size: {pixels(font_size)}px'>{words}</text>\n"
+  "<text class='{class}' transform='translate({pixels(at.x)} {pixels(at.y)}) rotate(-90)' text-anchor='middle' style='font-size: {font_pixels(font_size)}px'>{words}</text>\n"
 }
 
 // An estimate for figures, since the viewer chooses the font. Digits are 0.56 em wide in most
@@ -122,6 +122,11 @@ fn point_list(points: [Point]) -> Text {
 }
 
 fn pixels(length: F64) -> F64 { length.round_to(2) }
+
+// Rounding a tiny size would make its words much too long, or make them vanish.
+fn font_pixels(font_size: F64) -> F64 {
+  if font_size < 1 { font_size } else { pixels(font_size) }
+}
 
 expect line("a", [point(1, 2.5), point(1.0 / 3, 4)]).text()
   == "<polyline class='a' points='1,2.5 0.33,4'/>\n"
