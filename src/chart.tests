@@ -86,6 +86,8 @@ test "a long heading in capitals stays on the page" {
   expect_heading_fits("WAREHOUSE AND MOULD ROOM WASTE HEAT, SUMMER MAXIMUM, DOWNDRAUGHT KILN2")
 }
 
+test "a heading with tabs stays on the page" { expect_heading_fits("W\t".repeat(60)) }
+
 test "any heading stays on the page, at a size that can be read" (choices: List<u8>, count: u8) {
   expect_heading_fits(measured_words(choices, count))
 }

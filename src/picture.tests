@@ -89,6 +89,9 @@ const glyph_widths: List<(Text, Int)> = [
   ("Æ—…窯", 100),
 ]
 
+// Characters that take more room than their columns suggest, as Chromium draws them.
+const odd_widths: List<(Text, Int)> = [("\t", 28)]
+
 // Repeats a few of the measured characters, so that a text can be all wide ones or all narrow.
 pub fn measured_words(choices: [u8], count: Int) -> Text {
   glyphs = glyph_widths.flat_map(row => row.0.char_list())
@@ -99,8 +102,9 @@ pub fn measured_words(choices: [u8], count: Int) -> Text {
 
 // How long some words are in the widest font that the chart asks for.
 pub fn real_width(words: Str, font_size: F64) -> F64 {
+  widths = glyph_widths + odd_widths
   hundredths = words.char_list().sum(char => {
-    (glyph_widths.first_where(row => row.0.contains("{char}")) else panic("it was measured")).1
+    (widths.first_where(row => row.0.contains("{char}")) else panic("it was measured")).1
   })
 
   F64(hundredths) / 100 * font_size

@@ -82,20 +82,29 @@ test "a long name in capitals doesn't run into the key" {
   expect_names_fit("DOWNDRAUGHT KILN COMBUSTION WARM AIR NO2")
 }
 
+test "a name with tabs doesn't run into the key" {
+  name = "W\t".repeat(30) + "W"
+  plant = Plant { hot: [Flow { ..flow(50, 200, 1), name }], cold: [flow(20, 150, 1.2)] }
+  expect_names_beside_plot(chart(Study(plant, 10), ""), least_size: 10)
+}
+
 test "any name stays beside the plot, at a size that can be read" (choices: List<u8>, count: u8) {
   expect_names_fit(measured_words(choices, count))
 }
 
 // The flows are at the very top and bottom, where a name has least room.
-fn expect_names_fit(name: Str) {
+fn expect_names_fit(name: Str, least_size: F64 = 10) {
   (hot, cold) = (Flow { ..flow(299, 300, 1), name }, Flow { ..flow(20, 21, 1), name })
-  drawn = chart(Study(Plant { hot: [hot], cold: [cold] }, 10), "")
+  expect_names_beside_plot(chart(Study(Plant { hot: [hot], cold: [cold] }, 10), ""), least_size)
+}
+
+fn expect_names_beside_plot(drawn: Str, least_size: F64) {
   area = read_curves_panel(drawn).area
   sizes = font_sizes(drawn, "tick")
   for at, text in writings(drawn, "tick") {
     if text.anchor is not :upright { continue }
     half = real_width(text.words, sizes[at]) / 2
-    expect sizes[at] >= 10
+    expect sizes[at] >= least_size
     expect area.top - 1 <= text.at.y - half and text.at.y + half <= area.bottom() + 1
   }
 }
