@@ -1,7 +1,8 @@
 // These tests read the shapes back from the SVG, and measure them.
 import ./flows { Flow, Plant }
 import ./picture {
-  attribute, boxes, elements, font_sizes, measured_words, number, real_width, shapes, writings,
+  attribute, boxes, elements, font_sizes, measured_words, number, odd_words, real_width, shapes,
+  writings,
 }
 import ./samples { ScaledPlant, Shape, SmallFlows, Step, flow, flows_of, textbook_plant }
 import ./svg { Point }
@@ -92,11 +93,15 @@ test "any heading stays on the page, at a size that can be read" (choices: List<
   expect_heading_fits(measured_words(choices, count))
 }
 
-fn expect_heading_fits(title: Str) {
+test "a heading stays on the page whatever characters it holds" (choices: List<u8>, count: u8) {
+  expect_heading_fits(odd_words(choices, count), least_size: 3)
+}
+
+fn expect_heading_fits(title: Str, least_size: F64 = 15) {
   picture = chart(Shape.textbook.study(), title)
   [heading] = writings(picture, "title") else panic("there's one heading")
   size = font_sizes(picture, "title")[0]
-  expect size >= 15
+  expect size >= least_size
   expect heading.at.x + real_width(heading.words, size) <= boxes(picture, "paper")[0].right()
 }
 

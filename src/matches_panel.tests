@@ -2,7 +2,7 @@
 import ./chart { chart }
 import ./flows { Flow, Plant }
 import ./picture {
-  boxes, elements, font_sizes, is_close, measured_words, number, real_width, writings,
+  boxes, elements, font_sizes, is_close, measured_words, number, odd_words, real_width, writings,
 }
 import ./samples { ScaledPlant, Shape, flow }
 
@@ -140,6 +140,11 @@ test "any names stay on the page" (giver: List<u8>, taker: List<u8>, count: u8) 
   // The first letters differ, so that long names are cut.
   picture = chart_of_pair("W" + measured_words(giver, count), "M" + measured_words(taker, count))
   expect_clear_layout(picture, below: 1000)
+}
+
+test "names stay on the page whatever characters they hold" (choices: List<u8>, count: u8) {
+  name = odd_words(choices, count)
+  expect_clear_layout(chart_of_pair("W{name}", "M{name}"), below: 1000, least_size: 2)
 }
 
 test "any names that are alike but for their ends stay on the page" (start: List<u8>, count: u8) {

@@ -90,7 +90,27 @@ const glyph_widths: List<(Text, Int)> = [
 ]
 
 // Characters that take more room than their columns suggest, as Chromium draws them.
-const odd_widths: List<(Text, Int)> = [("\t", 28)]
+const odd_widths: List<(Text, Int)> = [
+  ("\u{200b}\u{200f}", 0),
+  ("\u{301}", 6),
+  ("\t\n\r\u{2028}", 28),
+  ("\u{7f}\u{85}\u{5a0}\u{600}\u{1161}\u{20dd}", 37),
+  ("\u{7eb}", 88),
+  ("\u{1}\u{fffd}Щ", 103),
+  ("Љ", 110),
+  ("\u{633}\u{20e3}🔥", 125),
+  ("Ǆ⟶", 144),
+  ("ﬗ𝕸", 153),
+  ("ᙱ‱", 174),
+]
+
+// Repeats a few characters, of which any or all may be odd ones.
+pub fn odd_words(choices: [u8], count: Int) -> Text {
+  glyphs = "Wi".char_list() + odd_widths.flat_map(row => row.0.char_list())
+  var words = ""
+  for choice in choices.first_items(3) { words.push_char(glyphs[Int(choice) % glyphs.size]) }
+  words.repeat(count)
+}
 
 // Repeats a few of the measured characters, so that a text can be all wide ones or all narrow.
 pub fn measured_words(choices: [u8], count: Int) -> Text {
