@@ -53,7 +53,8 @@
   runs from 0 to where nothing is recovered, or on to the chosen gap, but at least to 1 °C and at most
   to the widest gap that's allowed.
 - Flows are named beside the curves only if there are at most 14. A name is cut at 40 columns, and
-  the heading at 70. Either is drawn smaller if it might not fit.
+  the heading at 70. Either is drawn smaller if it might not fit. Wherever they're drawn, a tab or a
+  line end is a space, and � stands for another control character, or a fifth or later mark on a letter.
 - `--out` replaces its file all at once. A list of flows is kept even if its header names a column
   twice, or isn't all UTF-8. A file that can't be read might be a list, so it's kept too, with exit
   code 3. A mistake in the flows is reported before either.
@@ -83,7 +84,7 @@ With `--matches`:
 - The report prints names whole. The chart's panel comes under all the others, and has the same
   headings and lines, with names cut at 40 columns. Each line has a bar, all on one scale, in the color
   of recovered heat, outside heating or outside cooling. No text overlaps or leaves the page, so a line
-  is drawn smaller if it might not fit, with a space for a tab and � for another control character.
+  is drawn smaller if it might not fit. There, � also stands for a mark that changes the text's direction.
 - The panel writes a name whole if, once cut, it would read the same as any other flow's name, hot or
   cold, whole or cut. A cut that only a doubled space has moved counts as the same. The line isn't
   wrapped, so very long names make it very small.

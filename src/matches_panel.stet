@@ -43,8 +43,8 @@ pub fn add_matches(edit body: Html, study: Study, left: F64, top: F64, width: F6
   y + part_spacing
 }
 
-// A control character counts as no columns, but takes room when it's drawn.
-fn whole_name(name: Str) -> Text { printf.replace_control_chars(name.replace("\t", " ")) }
+// A mark that changes the direction of text could move the rest of the line, so it's replaced too.
+fn whole_name(name: Str) -> Text { printf.replace_control_chars(svg.drawable(name)) }
 
 fn short_name(name: Str) -> Text { unicode.truncate(whole_name(name), 40) }
 

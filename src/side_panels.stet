@@ -1,6 +1,5 @@
 // The right-hand column: the flows that the curves were merged from, and the two heat balances.
 import markup
-import unicode
 import ./curves_panel { CurvesPlot }
 import ./figures { Figures }
 import ./flows { Flow, Side }
@@ -47,7 +46,7 @@ fn arrow(flow: Flow, side: Side, plot: CurvesPlot, lane: Rect) -> Html {
     point(x + 3.5, target + barb),
   ]))
 
-  name = unicode.truncate(flow.name, 40)
+  name = svg.cut(flow.name, 40)
   fit = svg.fit(name, 12, room: lane.height)
   half = fit.width / 2
   middle = ((top + bottom) / 2).clamp(lane.top + half, lane.bottom() - half)
