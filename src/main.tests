@@ -75,6 +75,25 @@ test "each failure has its message and its exit code" with scenarios {
   })
 }
 
+test "a huge rate is refused for its heat" with scenarios {
+  with_tool(() => {
+    for rate in ["99999999999999", "1000000000000000", "1e30"] {
+      input = "name,start,target,heat_per_degree\nA,200,100,{rate}\nB,20,150,1\n"
+      expect run_command("--report", input: input)
+        == refusal(1, "line 2: the flows carry more than 1,000,000,000,000 kW in all")
+    }
+  })
+}
+
+test "a huge gap is refused for its size" with scenarios {
+  with_tool(() => {
+    for option in ["--gap 1000001", "--gap 1e30", "--gap=-1e30", "-g 100000000000000000000"] {
+      result = run_command("in.csv {option}")
+      expect result.exit_code == 2 and result.stderr.contains("has to be from 0 to 1,000,000")
+    }
+  })
+}
+
 test "ditto marks that would join two rows are refused" with scenarios {
   notes = """
     name,start,target,heat_per_degree,notes
