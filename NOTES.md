@@ -35,6 +35,8 @@
   output says why.
 - Temperatures run from -273.15 to 1,000,000 °C, the gap from 0 to 1,000,000 °C, and all the flows
   together may carry up to 10¹² kW. The upper limits keep the arithmetic exact in 64 bits.
+- A number may have an exponent of up to three digits, as in 1.5e3. A rate that's only wrong for being
+  huge is refused for its heat, however long it or its exponent is.
 - A plant needs a hot flow and a cold one. A flow with no heat per degree, or whose start is its
   target, is refused. Boiling or condensing can be listed as a large rate over 0.01 °C.
 - Columns may be in any order and any case. Other columns, and blank rows, are ignored. Any other row

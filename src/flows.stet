@@ -190,7 +190,12 @@ fn parse_flow(row: [Text], columns: Columns) -> (Flow, Bool) {
 
   start = parse_temperature(row[columns.start].trim()) else fail Problem.bad_start
   target = parse_temperature(row[columns.target].trim()) else fail Problem.bad_target
-  rate = Rate.read(row[columns.rate].trim()) else fail Problem.bad_rate
+  rate_text = row[columns.rate].trim()
+  rate = Rate.read(rate_text) else {
+    if not is_huge_rate(rate_text) { fail Problem.bad_rate }
+    fail if start == target { Problem.no_change } else { Problem.too_much_heat }
+  }
+
   if rate <= 0 { fail Problem.bad_rate }
   if start == target { fail Problem.no_change }
 
@@ -199,3 +204,26 @@ fn parse_flow(row: [Text], columns: Columns) -> (Flow, Bool) {
 }
 
 fn parse_temperature(text: Str) -> Temperature? { Temperature.of(try units.Degrees.read(text)) }
+
+// A rate that's too large for a Rate has at least this many digits before its point. It's over the
+// limit on heat even across 0.01 °C.
+const huge_rate_digits = 15
+
+// Whether this is a number above 0, with no more decimal places than a Rate, that's that large.
+fn is_huge_rate(text: Str) -> Bool {
+  lower = text.trim_prefix("+").lower_ascii()
+  (number, exponent) = lower.cut('e')
+  (whole, fraction) = number.cut('.')
+  digits = concat([whole, fraction else ""])
+  if not digits.all(digit => digit.is_digit()) { return false }
+
+  first = digits.find_where(digit => digit != '0') else return false
+  last = digits.find_last_where(digit => digit != '0') else return false
+  point = whole.size + (parse_exponent(exponent else "0") else return false)
+  point - first >= huge_rate_digits and last < point + Rate.places
+}
+
+fn parse_exponent(text: Str) -> Int? {
+  if text.strip_prefix("-") is some(digits) { return -(try digits.bytes.parse_size_clamped()) }
+  try text.trim_prefix("+").bytes.parse_size_clamped()
+}

@@ -29,6 +29,15 @@ test "a bad row is refused by its line, and nothing is rounded" {
     ("x,20,10,nan", Problem.bad_rate),
     ("x,20,20.00,1", Problem.no_change),
     ("x,1000000,-273.15,900000000000000", Problem.too_much_heat),
+    ("x,20,10,922337203685477.5808", Problem.too_much_heat),
+    ("x,20,10,1e+99999999999999999999", Problem.too_much_heat),
+    ("x,20,10,1e-99999999999999999999", Problem.bad_rate),
+    ("x,20,10,1000000000000000.00001", Problem.bad_rate),
+    ("x,20,10,0e30", Problem.bad_rate),
+    ("x,20,10,++1e30", Problem.bad_rate),
+    ("x,20,10,1e30 kW", Problem.bad_rate),
+    ("x,20,10,1.2.3e30", Problem.bad_rate),
+    ("x,20,20,1e30", Problem.no_change),
   )
   expect parse_plant("{header}a,1,2,1\n{row}\n") fails InvalidFlows { line: 3, problem }
 }

@@ -98,7 +98,20 @@ fn holds_flows(path: Path) -> Bool {
 }
 
 fn main() -> u8 {
-  options = cli.read<Options>("heatmatch") catch e { return cli.report(e) }
+  options = cli.read<Options>("heatmatch") catch e {
+    // cli would tell a gap that's too large for 64 bits that it isn't a number.
+    if e.reason is :invalid and "{e.name}" == "--gap" {
+      return cli.report(
+        cli.invalid(
+          "heatmatch",
+          "--gap has to be from 0 to 1,000,000, with at most 2 decimal places",
+        )
+      )
+    }
+
+    return cli.report(e)
+  }
+
   run(options) catch failure {
     return io.report(failure.stage.exit_code, "heatmatch: {system.unquoted_line(failure.message)}")
   }

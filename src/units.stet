@@ -11,7 +11,7 @@ claim Rate(1).units * Degrees(1).units == Heat(1).units
 // The upper limits are far beyond any plant. They keep the arithmetic within 64 bits.
 pub type Temperature = Degrees where -273.15 <= it <= 1_000_000
 pub const max_gap: Degrees = 1_000_000
-pub type Gap = Degrees where 0 <= it <= max_gap, "has to be from 0 to 1,000,000"
+pub type Gap = Degrees where 0 <= it <= max_gap
 pub const max_total_heat: Heat = 1_000_000_000_000
 
 // The other claims name these limits, and would follow them if they slipped.
