@@ -1,10 +1,6 @@
 # Notes
 
 ## Open questions
-- With `--whole`, may a written balance be 1 kW out? The ticket rounds each figure to the nearest kW,
-  which would write 10.5 + 10.5 = 21 as "11 kW + 11 kW = 21 kW", and break rule 1. I've kept rule 1,
-  so on just those plants the outside heating or cooling is rounded the other way: 11 + 10 = 21.
-  That's about one plant in three, among those whose figures have decimals.
 - Does a comma that ends a line count toward the limit on a cell's commas? The ticket refuses a cell
   with a line end and four commas, under a header of five cells. But its third case accepts
   `"May, June, July,⏎and August, by meter"`, which is such a cell. I've kept the case, by not counting
