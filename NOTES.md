@@ -1,12 +1,5 @@
 # Notes
 
-## Open questions
-- Does a comma that ends a line count toward the limit on a cell's commas? The ticket refuses a cell
-  with a line end and four commas, under a header of five cells. But its third case accepts
-  `"May, June, July,⏎and August, by meter"`, which is such a cell. I've kept the case, by not counting
-  one comma that ends a line. Rule 10 holds either way. To count it, remove `punctuation` from
-  `could_hold_a_row` in src/flows.stet.
-
 ## Rules that must always hold
 1. The heat recovered plus the outside heating is exactly what the cold flows need, and the heat
    recovered plus the outside cooling is exactly what the hot flows give. None of them is negative.
