@@ -1,7 +1,8 @@
 // These tests run the real main on a simulated machine.
+import file_details
 import server/scenarios {
-  CommandResult, check_all_or_nothing, read_file, read_file_bytes, run_command, start_command,
-  write_file,
+  CommandResult, check_all_or_nothing, main_host, read_file, read_file_bytes, run_command,
+  start_command, write_file,
 }
 
 const textbook = """
@@ -275,6 +276,16 @@ test "an empty file, an earlier chart and an earlier report are replaced" with s
       expect run_command("in.csv {options} -o out") == CommandResult {}
       expect read_file("out") == run_command("in.csv {options}").stdout
     }
+  })
+}
+
+// The file can still be written, so only the failed read can have stopped the save.
+test "a file that can't be read is kept, since it might be a list" with scenarios {
+  with_tool(() => {
+    write_file("out", textbook)
+    main_host().run_function(() => file_details.chmod("out", 0o200))
+    expect run_command("in.csv -o out") == refusal(3, "\"out\": access is denied")
+    expect read_file("out") == textbook
   })
 }
 
