@@ -76,6 +76,25 @@ test "each failure has its message and its exit code" with scenarios {
   })
 }
 
+test "a spreadsheet's export is read, with its blank rows, exponents and a gap of 0"
+    with scenarios {
+  input = "\u{feff}Notes,Heat_Per_Degree,Target, name ,START\r\n,,,,\r\n"
+    + "measured,1.5e1,-20,\"Brine, return\",-5\r\n\r\n,2.5,1e1,Thaw air,-30\r\n"
+  stdout = """
+    Smallest gap:     0 °C
+    Hot flows give:   225 kW
+    Cold flows need:  100 kW
+    Heat recovered:   62.5 kW
+    Outside heating:  37.5 kW
+    Outside cooling:  162.5 kW
+    Pinch: -5 °C hot, -5 °C cold
+
+    """
+  with_tool(() => {
+    expect run_command("-g 0 --report", input: input) == CommandResult { stdout }
+  })
+}
+
 test "a huge rate is refused for its heat" with scenarios {
   with_tool(() => {
     for rate in ["99999999999999", "1000000000000000", "1e30"] {
@@ -112,6 +131,19 @@ test "ditto marks that would join two rows are refused" with scenarios {
     expect run_command("", input: names) == refused
     expect run_command("--report", input: notes.replace("\"", "")).stdout
       .contains("Heat recovered:   1,040 kW")
+  })
+}
+
+test "only one comma that ends a line is free, and commas count across cells too" with scenarios {
+  input = each(
+    "name,start,target,heat_per_degree,notes\n"
+      + "Flue,200,100,1,\"May, June,\nJuly,\nAugust, by meter, twice\"\nDryer air,20,150,3,\n",
+    "name,start,target,heat_per_degree,meter,by,when\n"
+      + "Flue,200,100,1,\",\",\"\nKiln,300,100,2,x,\",y\nDryer air,20,150,3,,,\n",
+  )
+  with_tool(() => {
+    expect run_command("--report", input: input)
+      == refusal(1, "line 2: a stray quote may have joined rows, so check any \" in this one")
   })
 }
 
@@ -183,6 +215,16 @@ test "another plant's list of flows isn't overwritten" with scenarios {
     expect run_command("a.csv -o b.csv") == refusal(2, "--out would overwrite a list of flows")
     expect read_file("b.csv") == other
     expect run_command("b.csv --report") == CommandResult { stdout }
+  })
+}
+
+test "a mistake in the flows is reported before --out is looked at" with scenarios {
+  input = "name,start,target,heat_per_degree\n"
+    + "Flue,200,100,1\nSteam,120,120,1e30\nDryer air,20,150,3\n"
+  with_tool(() => {
+    expect run_command("-o in.csv", input: input)
+      == refusal(1, "line 3: start and target are the same, so the flow is neither hot nor cold")
+    expect read_file("in.csv") == textbook
   })
 }
 
@@ -439,6 +481,36 @@ test "flows that are too cool are all matched with the outside" with scenarios {
   expect_matches("", rows, matches)
 }
 
+test "names that differ only in case are two flows, on each side of a long pinch" with scenarios {
+  rows = """
+    Rinse water,60,20,2
+    Flue gas,200,160,1
+    dryer air,30,50,1
+    Dryer air,150,180,3
+    """
+  stdout = """
+    Smallest gap:     10 °C
+    Hot flows give:   120 kW
+    Cold flows need:  110 kW
+    Heat recovered:   60 kW
+    Outside heating:  50 kW
+    Outside cooling:  60 kW
+    Pinch: 60 to 160 °C hot, 50 to 150 °C cold
+
+    Matches above 160 °C hot:
+      40 kW from Flue gas to Dryer air
+      50 kW from outside heating to Dryer air
+    Matches below 60 °C hot:
+      20 kW from Rinse water to dryer air
+      60 kW from Rinse water to outside cooling
+
+    """
+  with_tool(() => {
+    expect run_command("--report --matches", input: "name,start,target,heat_per_degree\n{rows}\n")
+      == CommandResult { stdout }
+  })
+}
+
 test "--matches adds the matches to the chart" with scenarios {
   with_tool(() => {
     line = ">240 kW from Product to Reflux<"
@@ -651,6 +723,26 @@ test "--whole doesn't write 10.5 + 10.5 = 21 as 11 + 11 = 21" with scenarios {
     Outside heating:  10 kW
     Outside cooling:  0 kW
     No pinch: all of the hot flows' heat is reused before the gap closes to 10 °C.
+    """
+  expect_whole("", rows, expected)
+}
+
+test "--whole can round both the heating and the cooling the other way" with scenarios {
+  rows = """
+    Flue gas,110,100,1.05
+    Rinse water,30,20,3.05
+    Wash water,40,50,1.05
+    Dryer air,150,160,2.05
+    """
+  expected = """
+    Smallest gap:     10 °C
+    Hot flows give:   41 kW
+    Cold flows need:  31 kW
+    Heat recovered:   11 kW
+    Outside heating:  20 kW
+    Outside cooling:  30 kW
+    Pinch 1: 50 °C hot, 40 °C cold
+    Pinch 2: 110 °C hot, 100 °C cold
     """
   expect_whole("", rows, expected)
 }
