@@ -1,9 +1,11 @@
 // These tests read the shapes back from the SVG, and measure them.
+import ./flow_list { parse_plant }
 import ./flows { Flow, Plant }
 import ./picture {
   attribute, boxes, elements, font_sizes, measured_words, number, odd_words, real_width, shapes,
   writings,
 }
+import ./problems { InvalidFlows }
 import ./samples { ScaledPlant, Shape, SmallFlows, Step, flow, flows_of, textbook_plant }
 import ./svg { Point }
 import ./units { Degrees, Gap, Heat }
@@ -299,8 +301,8 @@ test "any plant that's accepted is drawn inside the picture" (
   text.add("hot,{max(hot.a, hot.b)},{min(hot.a, hot.b)},{hot.rate}\n")
   text.add("cold,{min(cold.a, cold.b)},{max(cold.a, cold.b)},{cold.rate}\n")
   for other in others.first_items(3) { text.add("other,{other.a},{other.b},{other.rate}\n") }
-  plant = flows.parse_plant(text) catch e {
-    expect e is flows.InvalidFlows { problem: :no_change | :too_much_heat, .. }
+  plant = parse_plant(text) catch e {
+    expect e is InvalidFlows { problem: :no_change | :too_much_heat, .. }
     return
   }
 

@@ -6,7 +6,8 @@ import csv
 import io
 import system
 import ./chart
-import ./flows { is_blank_row, names_every_column, parse_plant }
+import ./flow_list { is_blank_row, names_every_column, parse_plant }
+import ./problems { InvalidFlows }
 import ./report
 import ./study { Study }
 import ./units { Gap }
@@ -52,7 +53,7 @@ fn run(options: Options) {
   plant = parse_plant(text, for_matches: options.matches) catch e {
     message: Text = match e {
       csv.ParseError(malformed) => "line {malformed.line}: {malformed.kind.message()}"
-      flows.InvalidFlows(invalid) => "{invalid}"
+      InvalidFlows(invalid) => "{invalid}"
     }
 
     fail Failure { stage: :invalid_flows, message }

@@ -2,7 +2,7 @@
 import markup
 import printf
 import unicode
-import ./flows { single_spaced }
+import ./flow_list { single_spaced }
 import ./matches { Match, find_matches }
 import ./report { match_line, part_heading }
 import ./study { Study }

@@ -1,5 +1,6 @@
 // These tests read the panel back from the whole chart.
 import ./chart { chart }
+import ./flow_list { parse_plant }
 import ./flows { Flow, Plant }
 import ./picture {
   boxes, elements, font_sizes, is_close, measured_words, number, odd_words, real_width, writings,
@@ -187,7 +188,7 @@ test "no flow reads the same as another or as the outside, unless it's refused" 
     typed.push(as_seen(name))
   }
 
-  plant = flows.parse_plant(text, for_matches: true) catch _ {
+  plant = parse_plant(text, for_matches: true) catch _ {
     expect not are_told_apart(typed)
     return
   }
