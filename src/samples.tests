@@ -3,6 +3,14 @@ import ./flows { Flow, Plant }
 import ./study { Study }
 import ./units { Degrees, Rate, Temperature }
 
+pub const header = "name,start,target,heat_per_degree\n"
+
+// The plant that the rows `a,100,20,1` and `b,10,50,2` list.
+pub const two_flows = Plant {
+  hot: [Flow { name: "a", low: 20, high: 100, rate: 1 }],
+  cold: [Flow { name: "b", low: 10, high: 50, rate: 2 }],
+}
+
 // Small whole numbers, so that flows often share an end and pinch points often tie.
 pub type Step = Int where 0 <= it <= 12
 pub type Small = Int where 1 <= it <= 4
