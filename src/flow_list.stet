@@ -1,9 +1,10 @@
 // Reads a plant from the CSV that lists its flows.
 import csv
-import ./flows { Flow, Plant, is_within_limit, total_heat }
+import ./flows { Flow, Plant, Side, is_within_limit, total_heat }
 import ./problems { InvalidFlows, Problem }
+import ./rates { parse_rate }
 import ./stray_quotes { refuse_joined_rows }
-import ./units { Rate, Temperature, max_total_heat }
+import ./units { Temperature, max_total_heat }
 
 pub fn parse_plant(text: Str, for_matches: Bool = false) -> Plant {
   claim if succeeds { is_within_limit(result) }
@@ -19,7 +20,7 @@ pub fn parse_plant(text: Str, for_matches: Bool = false) -> Plant {
       fail csv.ParseError { line: rows.line, kind: :wrong_cell_count }
     }
 
-    (flow, is_hot) = parse_flow(rows.row, columns) catch problem {
+    (flow, side) = parse_flow(rows.row, columns) catch problem {
       fail InvalidFlows { line: rows.line, problem }
     }
 
@@ -36,7 +37,10 @@ pub fn parse_plant(text: Str, for_matches: Bool = false) -> Plant {
       fail InvalidFlows { line: rows.line, problem: :too_much_heat }
     }
 
-    if is_hot { hot.push(flow) } else { cold.push(flow) }
+    match side {
+      :hot => hot.push(flow)
+      :cold => cold.push(flow)
+    }
   }
 
   if hot.is_empty() { fail InvalidFlows { line: none, problem: :no_hot_flow } }
@@ -112,46 +116,20 @@ fn find_column(names: [Text], wanted: Str, line: Size) -> Size {
     else fail InvalidFlows { line: none, problem: :missing_column }
 }
 
-// Returns a row's flow, and whether it's a hot one.
-fn parse_flow(row: [Text], columns: Columns) -> (Flow, Bool) {
+fn parse_flow(row: [Text], columns: Columns) -> (Flow, Side) {
   require row.size == columns.count
 
   start = parse_temperature(row[columns.start].trim()) else fail Problem.bad_start
   target = parse_temperature(row[columns.target].trim()) else fail Problem.bad_target
-  rate_text = row[columns.rate].trim()
-  rate = Rate.read(rate_text) else {
-    if not is_huge_rate(rate_text) { fail Problem.bad_rate }
-    fail if start == target { Problem.no_change } else { Problem.too_much_heat }
-  }
+  written_rate = parse_rate(row[columns.rate].trim()) else fail Problem.bad_rate
 
-  if rate <= 0 { fail Problem.bad_rate }
+  // A flow that doesn't change carries no heat, however huge its rate, so this comes first.
   if start == target { fail Problem.no_change }
+  :exact(rate) = written_rate else fail Problem.too_much_heat
 
   name = row[columns.name].trim()
-  (Flow { name, low: min(start, target), high: max(start, target), rate }, start > target)
+  side: Side = if start > target { :hot } else { :cold }
+  (Flow { name, low: min(start, target), high: max(start, target), rate }, side)
 }
 
 fn parse_temperature(text: Str) -> Temperature? { Temperature.of(try units.Degrees.read(text)) }
-
-// A rate that's too large for a Rate has at least this many digits before its point. It's over the
-// limit on heat even across 0.01 °C.
-const huge_rate_digits = 15
-
-// Whether this is a number above 0, with no more decimal places than a Rate, that's that large.
-fn is_huge_rate(text: Str) -> Bool {
-  lower = text.trim_prefix("+").lower_ascii()
-  (number, exponent) = lower.cut('e')
-  (whole, fraction) = number.cut('.')
-  digits = concat([whole, fraction else ""])
-  if not digits.all(digit => digit.is_digit()) { return false }
-
-  first = digits.find_where(digit => digit != '0') else return false
-  last = digits.find_last_where(digit => digit != '0') else return false
-  point = whole.size + (parse_exponent(exponent else "0") else return false)
-  point - first >= huge_rate_digits and last < point + Rate.places
-}
-
-fn parse_exponent(text: Str) -> Int? {
-  if text.strip_prefix("-") is some(digits) { return -(try digits.bytes.parse_size_clamped()) }
-  try text.trim_prefix("+").bytes.parse_size_clamped()
-}

@@ -1,4 +1,5 @@
 import ./samples { header, two_flows }
+import ./units { Rate }
 
 test "a flow that starts above its target is hot, and one that starts below it is cold" {
   expect parse_plant("{header}Exhaust,320.5,120,2.25\nAir,-5,90,0.0001\n") == Plant {
@@ -40,39 +41,6 @@ test "a bad row is refused by its line, and nothing is rounded" {
     ("x,20,20,1e30", Problem.no_change),
   )
   expect parse_plant("{header}a,1,2,1\n{row}\n") fails InvalidFlows { line: 3, problem }
-}
-
-type Digit = Int where 0 <= it <= 9
-type Digits = List<Digit> where it.size <= 30
-type Power = Int where -40 <= it <= 900
-
-// A whole number that doesn't end in 0, times 10 to the `power`, is written with its point
-// anywhere.
-test "a rate is read, or refused for a true reason, however it's written" (
-  first: Digits,
-  last: Digit,
-  power: Power,
-  zeros: u8,
-  point: u8,
-) {
-  if last == 0 { return }
-  digits = first + [last]
-  start = digits.find_where(digit => digit > 0) else panic("the last digit isn't 0")
-  whole = digits[start..].map(digit => "{digit}").join("")
-  padded = "00{whole}{"0".repeat(Int(zeros) % 20)}"
-  at = Int(point) % (padded.size + 1)
-  exponent = power + whole.size + 2 - at
-  sign = each("", "+", "-")
-  text = "{header}a,0.01,0,{sign}{padded[..at]}.{padded[at..]}{each("e", "E")}{exponent}\n"
-
-  // Over 0.01 °C, a rate with up to 14 digits before its point is within the limit.
-  if sign == "-" or power < -4 {
-    expect parse_plant(text) fails InvalidFlows { line: 2, problem: :bad_rate }
-  } else if whole.size + power <= 14 or (whole == "1" and power == 14) {
-    expect parse_plant(text) fails InvalidFlows { line: none, problem: :no_cold_flow }
-  } else {
-    expect parse_plant(text) fails InvalidFlows { line: 2, problem: :too_much_heat }
-  }
 }
 
 test "the limit on heat is on the total" {
