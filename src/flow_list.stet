@@ -1,5 +1,6 @@
 // Reads a plant from the CSV that lists its flows.
 import csv
+import ./columns { Columns, find_columns }
 import ./flows { Flow, Plant, Side, is_within_limit, total_heat }
 import ./problems { InvalidFlows, Problem }
 import ./rates { parse_rate }
@@ -80,54 +81,26 @@ fn next_filled_row(edit rows: csv.Reader) -> Bool {
   false
 }
 
-// How many cells a row has, and where the four that are needed are.
-data Columns { count: Size, name: Size, start: Size, target: Size, rate: Size }
-  where name < count and start < count and target < count and rate < count
-
 // csv's own header reader won't do, since it refuses a blank row of the wrong length, and two
 // ignored columns with one name.
 fn read_header(edit rows: csv.Reader) -> Columns {
   if not next_filled_row(edit rows) { fail InvalidFlows { line: none, problem: :missing_column } }
   refuse_joined_rows(rows, header_size: rows.row.size)
-  names = column_names(rows.row)
-  Columns {
-    count: names.size,
-    name: find_column(names, "name", rows.line),
-    start: find_column(names, "start", rows.line),
-    target: find_column(names, "target", rows.line),
-    rate: find_column(names, "heat_per_degree", rows.line),
-  }
-}
-
-fn column_names(row: [Text]) -> List<Text> { row.map(name => name.trim().lower_ascii()) }
-
-// This is what makes a file a list of flows, even one that has mistakes in it.
-pub fn names_every_column(row: [Text]) -> Bool {
-  names = column_names(row)
-  ["name", "start", "target", "heat_per_degree"].all(wanted => names.has(wanted))
-}
-
-fn find_column(names: [Text], wanted: Str, line: Size) -> Size {
-  if names.count(name => name == wanted) > 1 {
-    fail csv.ParseError { line, kind: :duplicate_column }
-  }
-
-  names.find_where(name => name == wanted)
-    else fail InvalidFlows { line: none, problem: :missing_column }
+  find_columns(rows.row, rows.line)
 }
 
 fn parse_flow(row: [Text], columns: Columns) -> (Flow, Side) {
   require row.size == columns.count
 
-  start = parse_temperature(row[columns.start].trim()) else fail Problem.bad_start
-  target = parse_temperature(row[columns.target].trim()) else fail Problem.bad_target
-  written_rate = parse_rate(row[columns.rate].trim()) else fail Problem.bad_rate
+  start = parse_temperature(columns.cell(row, :start)) else fail Problem.bad_start
+  target = parse_temperature(columns.cell(row, :target)) else fail Problem.bad_target
+  written_rate = parse_rate(columns.cell(row, :heat_per_degree)) else fail Problem.bad_rate
 
   // A flow that doesn't change carries no heat, however huge its rate, so this comes first.
   if start == target { fail Problem.no_change }
   :exact(rate) = written_rate else fail Problem.too_much_heat
 
-  name = row[columns.name].trim()
+  name = columns.cell(row, :name)
   side: Side = if start > target { :hot } else { :cold }
   (Flow { name, low: min(start, target), high: max(start, target), rate }, side)
 }

@@ -6,7 +6,8 @@ import csv
 import io
 import system
 import ./chart
-import ./flow_list { is_blank_row, names_every_column, parse_plant }
+import ./columns { names_every_column }
+import ./flow_list { is_blank_row, parse_plant }
 import ./problems { InvalidFlows }
 import ./report
 import ./study { Study }
@@ -81,7 +82,9 @@ fn refuse_to_overwrite(out: Path) {
   }
 }
 
-// This reads no further than the first row that isn't blank, and never from a pipe or a device.
+// Looks at the header, which is the first row that isn't blank. `parse_plant` skips to it too, but
+// needs the whole file as UTF-8. This file may be huge, and a list that isn't all UTF-8 still has
+// to be kept, so it's read a line at a time, and no further. A pipe or a device is never read.
 fn holds_flows(path: Path) -> Bool {
   if not (io.stat(path) is some(stat) and stat.kind is :file and stat.size > 0) { return false }
 
