@@ -29,13 +29,15 @@ Options is cli.Cli {
   file as "FILE", gap as "-g --gap DEGREES", out as "-o --out FILE", title as "--title TEXT"
 }
 
-table Stage     | exit_code: u8 {
-  invalid_flows | 1
-  reading       | 2
-  writing       | 3
+table Cause        | exit_code: u8 {
+  invalid_flows    | 1
+  unreadable_input | 2
+  out_holds_flows  | 2
+  unreadable_out   | 3
+  unwritten_output | 3
 }
 
-type Failure { stage: Stage, message: Text }
+type Failure { cause: Cause, message: Text }
 
 // No file is written until it's been found not to hold a list of flows.
 claim before io.save_or_print(out, _) {
@@ -46,18 +48,18 @@ claim never uses files except [files.read, io.save_or_print]
 
 fn run(options: Options) {
   bytes = io.reader_or_stdin(options.file?.path()).read_all() catch e {
-    fail Failure { stage: :reading, message: "{e}" }
+    fail Failure { cause: :unreadable_input, message: "{e}" }
   }
 
   text = bytes.utf8()
-    else fail Failure { stage: :invalid_flows, message: "the flows aren't UTF-8 text" }
+    else fail Failure { cause: :invalid_flows, message: "the flows aren't UTF-8 text" }
   plant = parse_plant(text, for_matches: options.matches) catch e {
     message: Text = match e {
       csv.ParseError(malformed) => "line {malformed.line}: {malformed.kind.message()}"
       InvalidFlows(invalid) => "{invalid}"
     }
 
-    fail Failure { stage: :invalid_flows, message }
+    fail Failure { cause: :invalid_flows, message }
   }
 
   if options.out is some(out) { refuse_to_overwrite(out.path()) }
@@ -70,15 +72,15 @@ fn run(options: Options) {
   }
 
   io.save_or_print(options.out?.path(), add => add(output)) catch e {
-    fail Failure { stage: :writing, message: "{e}" }
+    fail Failure { cause: :unwritten_output, message: "{e}" }
   }
 }
 
 // A file that can't be read might be a list of flows, so it's left alone too.
 fn refuse_to_overwrite(out: Path) {
-  is_list = holds_flows(out) catch e { fail Failure { stage: :writing, message: "{e}" } }
+  is_list = holds_flows(out) catch e { fail Failure { cause: :unreadable_out, message: "{e}" } }
   if is_list {
-    fail Failure { stage: :reading, message: "--out would overwrite a list of flows" }
+    fail Failure { cause: :out_holds_flows, message: "--out would overwrite a list of flows" }
   }
 }
 
@@ -117,7 +119,7 @@ fn main() -> u8 {
   }
 
   run(options) catch failure {
-    return io.report(failure.stage.exit_code, "heatmatch: {system.unquoted_line(failure.message)}")
+    return io.report(failure.cause.exit_code, "heatmatch: {system.unquoted_line(failure.message)}")
   }
 
   0
