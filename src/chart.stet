@@ -2,6 +2,7 @@
 import markup
 import ./curves_panel { curves_plot, draw_backdrop, draw_curves }
 import ./figures { heat_figures }
+import ./lettering
 import ./matches_panel { add_matches }
 import ./pinch_marks { draw_pinch_bands, draw_pinches }
 import ./report { pinch_lines }
@@ -21,8 +22,8 @@ const savings_area = Rect { ..curves_area, top: curves_area.bottom() + 130, heig
 pub fn chart(study: Study, title: Str, with_matches: Bool = false, whole: Bool = false) -> Text {
   written = heat_figures(study, whole)
   summary = "{kilowatts(written.recovered)} of heat can be reused with a gap of at least {celsius(study.gap)}."
-  heading = svg.cut(title, 70)
-  heading_size = svg.fit(heading, 26, room: width - 2 * margin).font_size
+  heading = lettering.cut(title, 70)
+  heading_size = lettering.fit(heading, 26, room: width - 2 * margin).font_size
   var body = svg.sized_text("title", point(margin, 56), heading, heading_size)
   body.add(svg.text("summary", point(margin, 86), summary))
   pinch_list = pinch_lines(study)

@@ -2,6 +2,7 @@
 import csv
 import ./columns { Columns, find_columns }
 import ./flows { Flow, Plant, Side, is_within_limit, total_heat }
+import ./lettering { is_line_break }
 import ./problems { InvalidFlows, Problem }
 import ./rates { parse_rate }
 import ./stray_quotes { refuse_joined_rows }
@@ -65,10 +66,6 @@ fn problem_for_matches(name: Str, earlier: Set<Text>) -> Problem? {
 
 // Names are compared in this form, since the chart draws any run of spaces and tabs as one space.
 pub fn single_spaced(name: Str) -> Text { name.words().list().join(" ") }
-
-fn is_line_break(char: Char) -> Bool {
-  char is '\n' | '\u{b}' | '\u{c}' | '\r' | '\u{85}' | '\u{2028}' | '\u{2029}'
-}
 
 // A spreadsheet writes an empty row as a line of commas.
 pub fn is_blank_row(row: [Text]) -> Bool { row.all(cell => cell.is_blank()) }

@@ -3,6 +3,7 @@ import markup
 import printf
 import unicode
 import ./flow_list { single_spaced }
+import ./lettering
 import ./matches { Match, find_matches }
 import ./report { match_line, part_heading }
 import ./study { Study }
@@ -30,7 +31,7 @@ pub fn add_matches(edit body: Html, study: Study, left: F64, top: F64, width: F6
         if kept_whole.has(name) { whole_name(name) } else { short_name(name) }
       })
 
-      font_size = svg.fit(words, 13, room: width).font_size
+      font_size = lettering.fit(words, 13, room: width).font_size
       body.add(svg.sized_text("match", point(left, y + 12), words, font_size))
       bar = Rect { left, top: y + 17, width: width * F64(line.heat) / most, height: 9 }
       body.add(svg.rect("bar {color_class(line)}", bar))
@@ -44,7 +45,7 @@ pub fn add_matches(edit body: Html, study: Study, left: F64, top: F64, width: F6
 }
 
 // A mark that changes the direction of text could move the rest of the line, so it's replaced too.
-fn whole_name(name: Str) -> Text { printf.replace_control_chars(svg.drawable(name)) }
+fn whole_name(name: Str) -> Text { printf.replace_control_chars(lettering.drawable(name)) }
 
 fn short_name(name: Str) -> Text { unicode.truncate(whole_name(name), 40) }
 

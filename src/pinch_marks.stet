@@ -1,6 +1,7 @@
 // Marks each pinch on the main panel, and labels those that there's room for.
 import markup
 import ./curves_panel { CurvesPlot, curve_segments }
+import ./lettering
 import ./pinches { Pinch }
 import ./report { cold_side, hot_side, pinch_name }
 import ./study { Study }
@@ -38,7 +39,7 @@ pub fn draw_pinches(study: Study, plot: CurvesPlot) -> Html {
   var labels: Html = "", taken = List<Placement>()
   for at, pinch in study.pinches {
     lines = [pinch_name(study, at), hot_side(pinch, study.gap), cold_side(pinch)]
-    widest = lines.map(line => svg.text_width(line, 13)).max() else panic("a label has lines")
+    widest = lines.map(line => lettering.text_width(line, 13)).max() else panic("a label has lines")
     width = widest + 2 * label_padding
     spans = marked_spans(study, plot, pinch)
     is_last = at == study.pinches.size - 1

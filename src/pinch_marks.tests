@@ -148,7 +148,7 @@ fn expect_labels(drawn: Str, panel: Panel, study: Study) {
     expect cold[at].words == "{in_words(pinch.low, pinch.high)} cold"
     expect box.top < names[at].at.y < hot[at].at.y < cold[at].at.y < box.bottom()
     for line in [names[at], hot[at], cold[at]] {
-      expect box.left < line.at.x and line.at.x + svg.text_width(line.words, 13) < box.right()
+      expect box.left < line.at.x and line.at.x + lettering.text_width(line.words, 13) < box.right()
     }
 
     [from, to] = leaders[at] else panic("a leader is straight")

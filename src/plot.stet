@@ -1,5 +1,6 @@
 // A rectangle with two axes, which turns a pair of quantities into a position.
 import markup
+import ./lettering
 import ./svg { Point, Rect, point }
 import ./units { figure, max_total_heat }
 
@@ -55,7 +56,7 @@ pub fn Plot.frame(self) -> Html {
   var out = @grid(area.left, area.right()), widest = 0.0
   for tick in @y_axis.ticks() {
     out.add(svg.text("tick", point(area.left - 8, @y(tick) + 4), figure(tick), :end))
-    widest = max(widest, svg.text_width(figure(tick), 12))
+    widest = max(widest, lettering.text_width(figure(tick), 12))
   }
 
   for tick in @x_axis.ticks() {

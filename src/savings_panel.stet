@@ -1,6 +1,7 @@
 // The lower panel: the heat that's recovered at each gap, with the chosen gap marked.
 import markup
 import ./figures { Figures }
+import ./lettering
 import ./plot { Axis, Plot }
 import ./savings { sample_savings }
 import ./study { Study }
@@ -33,7 +34,7 @@ pub fn draw_savings(study: Study, written: Figures, area: Rect) -> Html {
   out.add(svg.line("chosen", [point(chosen.x, area.bottom()), point(chosen.x, area.top - 6)]))
   out.add(svg.dot("chosen-dot", chosen, 6))
   caption = "{kilowatts(written.recovered)} at {celsius(study.gap)}"
-  half = svg.text_width(caption, 15) / 2
+  half = lettering.text_width(caption, 15) / 2
   middle = chosen.x.clamp(area.left + half, area.right() - half)
   out.add(svg.text("heading recovered", point(middle, area.top - 12), caption, :middle))
   out

@@ -3,6 +3,7 @@ import markup
 import ./curves_panel { CurvesPlot }
 import ./figures { Figures }
 import ./flows { Flow, Side }
+import ./lettering
 import ./study { Study }
 import ./svg { Rect, point }
 import ./units { Heat, kilowatts }
@@ -46,8 +47,8 @@ fn arrow(flow: Flow, side: Side, plot: CurvesPlot, lane: Rect) -> Html {
     point(x + 3.5, target + barb),
   ]))
 
-  name = svg.cut(flow.name, 40)
-  fit = svg.fit(name, 12, room: lane.height)
+  name = lettering.cut(flow.name, 40)
+  fit = lettering.fit(name, 12, room: lane.height)
   half = fit.width / 2
   middle = ((top + bottom) / 2).clamp(lane.top + half, lane.bottom() - half)
   out.add(svg.upright_text("tick", point(x - 6, middle), name, fit.font_size))
@@ -75,7 +76,7 @@ fn sum(area: Rect, rows: [(Str, Str, Heat); 3]) -> Html {
   for at, (class, name, heat) in rows {
     y = area.top + 12 + 26 * F64(at)
     amount = kilowatts(heat)
-    size = if svg.text_width(amount, 13) > area.width / 2 { "small" } else { "amount" }
+    size = if lettering.text_width(amount, 13) > area.width / 2 { "small" } else { "amount" }
     out.add(svg.text(class, point(area.left, y), name))
     out.add(svg.text("{size} {class}", point(area.right(), y), amount, :end))
   }
