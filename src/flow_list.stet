@@ -2,7 +2,7 @@
 import csv
 import ./columns { Columns, find_columns }
 import ./flows { Flow, Plant, Side, is_within_limit, total_heat }
-import ./lettering { is_line_break }
+import ./names { TakenNames }
 import ./problems { InvalidFlows, Problem }
 import ./rates { parse_rate }
 import ./stray_quotes { refuse_joined_rows }
@@ -13,7 +13,7 @@ pub fn parse_plant(text: Str, for_matches: Bool = false) -> Plant {
 
   var rows = csv.reader(text, ',')
   columns = read_header(edit rows)
-  var hot = List<Flow>(), cold = List<Flow>(), names = Set<Text>(), total: i128 = 0
+  var hot = List<Flow>(), cold = List<Flow>(), names = TakenNames(), total: i128 = 0
   while next_filled_row(edit rows) {
     invariant 0 <= total <= max_total_heat.units and total == total_heat(hot) + total_heat(cold)
 
@@ -22,26 +22,19 @@ pub fn parse_plant(text: Str, for_matches: Bool = false) -> Plant {
       fail csv.ParseError { line: rows.line, kind: :wrong_cell_count }
     }
 
-    (flow, side) = parse_flow(rows.row, columns) catch problem {
-      fail InvalidFlows { line: rows.line, problem }
-    }
+    {
+      (flow, side) = parse_flow(rows.row, columns)
+      if for_matches { names.add(flow.name) }
 
-    if for_matches {
-      if problem_for_matches(flow.name, earlier: names) is some(problem) {
-        fail InvalidFlows { line: rows.line, problem }
+      total += i128(flow.rate.units) * (flow.high - flow.low).units
+      if total > max_total_heat.units { fail Problem.too_much_heat }
+
+      match side {
+        :hot => hot.push(flow)
+        :cold => cold.push(flow)
       }
-
-      names.add(single_spaced(flow.name))
-    }
-
-    total += i128(flow.rate.units) * (flow.high - flow.low).units
-    if total > max_total_heat.units {
-      fail InvalidFlows { line: rows.line, problem: :too_much_heat }
-    }
-
-    match side {
-      :hot => hot.push(flow)
-      :cold => cold.push(flow)
+    } catch problem {
+      fail InvalidFlows { line: rows.line, problem }
     }
   }
 
@@ -49,23 +42,6 @@ pub fn parse_plant(text: Str, for_matches: Bool = false) -> Plant {
   if cold.is_empty() { fail InvalidFlows { line: none, problem: :no_cold_flow } }
   Plant { hot, cold }
 }
-
-const max_matched_flows = 200
-
-// A match is one line, and tells the flows apart by their names alone.
-fn problem_for_matches(name: Str, earlier: Set<Text>) -> Problem? {
-  if earlier.size >= max_matched_flows { return :too_many_flows }
-  if name.is_blank() { return :blank_name }
-  if name.chars.any(char => is_line_break(char)) { return :broken_name }
-
-  spaced = single_spaced(name)
-  if spaced.lower_ascii() is "outside heating" | "outside cooling" { return :outside_name }
-  if earlier.has(spaced) { return :repeated_name }
-  none
-}
-
-// Names are compared in this form, since the chart draws any run of spaces and tabs as one space.
-pub fn single_spaced(name: Str) -> Text { name.words().list().join(" ") }
 
 // A spreadsheet writes an empty row as a line of commas.
 pub fn is_blank_row(row: [Text]) -> Bool { row.all(cell => cell.is_blank()) }

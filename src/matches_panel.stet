@@ -1,10 +1,8 @@
 // The last panel: the report's matches, with a bar under each line.
 import markup
-import printf
-import unicode
-import ./flow_list { single_spaced }
 import ./lettering
 import ./matches { Match, find_matches }
+import ./names { name_in_match, names_alike_when_cut }
 import ./report { match_line, part_heading }
 import ./study { Study }
 import ./svg { Rect, point }
@@ -21,16 +19,13 @@ pub fn add_matches(edit body: Html, study: Study, left: F64, top: F64, width: F6
     for line in part.matches { most = max(most, F64(line.heat)) }
   }
 
-  kept_whole = names_alike_when_cut(study)
+  kept_whole = names_alike_when_cut((study.hot.flows + study.cold.flows).map(flow => flow.name))
   var y = top
   for part in parts {
     body.add(svg.text("heading part", point(left, y + 10), part_heading(part, study.gap)))
     y += heading_height
     for line in part.matches {
-      words = match_line(study, line, name => {
-        if kept_whole.has(name) { whole_name(name) } else { short_name(name) }
-      })
-
+      words = match_line(study, line, name => name_in_match(name, kept_whole))
       font_size = lettering.fit(words, 13, room: width).font_size
       body.add(svg.sized_text("match", point(left, y + 12), words, font_size))
       bar = Rect { left, top: y + 17, width: width * F64(line.heat) / most, height: 9 }
@@ -42,28 +37,6 @@ pub fn add_matches(edit body: Html, study: Study, left: F64, top: F64, width: F6
   }
 
   y + part_spacing
-}
-
-// A mark that changes the direction of text could move the rest of the line, so it's replaced too.
-fn whole_name(name: Str) -> Text { printf.replace_control_chars(lettering.drawable(name)) }
-
-fn short_name(name: Str) -> Text { unicode.truncate(whole_name(name), 40) }
-
-fn names_alike_when_cut(study: Study) -> Set<Text> {
-  names = (study.hot.flows + study.cold.flows).map(flow => flow.name)
-  var counts = Map<Text, Int>()
-  for name in names {
-    for reading in readings(name) { counts.increment(reading) }
-  }
-
-  Set.of(names.filter(name => readings(name).any(reading => counts.get(reading) != 1)))
-}
-
-// How a name reads whole, and how it reads cut. A doubled space moves the cut, but that doesn't
-// tell two flows apart, so it's also cut without one.
-fn readings(name: Str) -> Set<Text> {
-  spaced = single_spaced(name)
-  Set.of([whole_name(spaced), single_spaced(short_name(name)), short_name(spaced)])
 }
 
 fn color_class(line: Match) -> Str {

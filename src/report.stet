@@ -1,6 +1,7 @@
 // A study in words. The chart uses the same words for its pinches and its matches.
 import ./figures { heat_figures }
 import ./matches { Match, Part, find_matches }
+import ./names { outside_cooling, outside_heating }
 import ./pinches { Pinch }
 import ./study { Study }
 import ./units { Degrees, Gap, celsius, figure, kilowatts }
@@ -45,13 +46,13 @@ pub fn match_line(study: Study, line: Match, show: fn(Str) -> Text) -> Text {
   giver: Text = if line.giver is some(row) {
     show(study.hot.flows[row].name)
   } else {
-    "outside heating"
+    outside_heating
   }
 
   taker: Text = if line.taker is some(row) {
     show(study.cold.flows[row].name)
   } else {
-    "outside cooling"
+    outside_cooling
   }
 
   "{kilowatts(line.heat)} from {giver} to {taker}"

@@ -4,6 +4,7 @@ import ./curves_panel { CurvesPlot }
 import ./figures { Figures }
 import ./flows { Flow, Side }
 import ./lettering
+import ./names { name_beside_curves }
 import ./study { Study }
 import ./svg { Rect, point }
 import ./units { Heat, kilowatts }
@@ -47,7 +48,7 @@ fn arrow(flow: Flow, side: Side, plot: CurvesPlot, lane: Rect) -> Html {
     point(x + 3.5, target + barb),
   ]))
 
-  name = lettering.cut(flow.name, 40)
+  name = name_beside_curves(flow.name)
   fit = lettering.fit(name, 12, room: lane.height)
   half = fit.width / 2
   middle = ((top + bottom) / 2).clamp(lane.top + half, lane.bottom() - half)
