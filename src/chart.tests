@@ -6,7 +6,7 @@ import ./picture {
   writings,
 }
 import ./problems { InvalidFlows }
-import ./samples { ScaledPlant, Shape, SmallFlows, Step, flow, flows_of, textbook_plant }
+import ./samples { ScaledPlant, Shape, SmallFlows, Step, flow, flows_of, header, textbook_plant }
 import ./svg { Point }
 import ./units { Degrees, Gap, Heat }
 
@@ -297,7 +297,7 @@ test "any plant that's accepted is drawn inside the picture" (
   others: List<AnyFlow>,
   gap: Gap,
 ) {
-  var text = "name,start,target,heat_per_degree\n"
+  var text = Text(header)
   text.add("hot,{max(hot.a, hot.b)},{min(hot.a, hot.b)},{hot.rate}\n")
   text.add("cold,{min(cold.a, cold.b)},{max(cold.a, cold.b)},{cold.rate}\n")
   for other in others.first_items(3) { text.add("other,{other.a},{other.b},{other.rate}\n") }

@@ -56,9 +56,9 @@ test "a plant needs its columns, and a flow of each kind" {
   (text, problem) = each(
     ("", Problem.missing_column),
     ("a,20,10,1\nb,10,20,1\n", Problem.missing_column),
-    ("name,start,target,heat_per_degree\n", Problem.no_hot_flow),
-    ("name,start,target,heat_per_degree\na,10,20,1\n", Problem.no_hot_flow),
-    ("name,start,target,heat_per_degree\na,20,10,1\n", Problem.no_cold_flow),
+    (header, Problem.no_hot_flow),
+    ("{header}a,10,20,1\n", Problem.no_hot_flow),
+    ("{header}a,20,10,1\n", Problem.no_cold_flow),
   )
   expect parse_plant(text) fails InvalidFlows { line: none, problem }
 }

@@ -4,9 +4,20 @@ import server/scenarios {
   CommandResult, check_all_or_nothing, main_host, read_file, read_file_bytes, run_command,
   start_command, write_file,
 }
+import ./samples { header }
 
-const textbook = """
-  name,start,target,heat_per_degree
+const brickworks: Str = embed "../examples/brickworks.csv"
+const tied: Str = embed "../examples/tied.csv"
+
+// Its figures have decimals that any rounding would lose.
+const uneven = header + """
+  Oil,100,50.25,1.0001
+  "Wash water, line 2",0,30.01,0.9999
+  Mould dryer,140,150,1
+
+  """
+
+const textbook = header + """
   Feed,20,135,2
   Product,170,60,3
   Reflux,80,140,4
@@ -30,6 +41,14 @@ fn with_tool(scene: fn()) {
 
 fn refusal(exit_code: u8, message: Str) -> CommandResult {
   CommandResult { exit_code, stderr: "heatmatch: {message}\n" }
+}
+
+// The report that the tool prints for a list, which it has to accept without a word.
+fn report_of(list: Str, options: Str = "") -> Text {
+  var result = CommandResult {}
+  with_tool(() => { result = run_command("--report {options}", input: list) })
+  expect result.exit_code == 0 and result.stderr == ""
+  result.stdout
 }
 
 test "the flows come from a file or standard input, and the report is printed or saved"
@@ -90,15 +109,13 @@ test "a spreadsheet's export is read, with its blank rows, exponents and a gap o
     Pinch: -5 °C hot, -5 °C cold
 
     """
-  with_tool(() => {
-    expect run_command("-g 0 --report", input: input) == CommandResult { stdout }
-  })
+  expect report_of(input, "-g 0") == stdout
 }
 
 test "a huge rate is refused for its heat" with scenarios {
   with_tool(() => {
     for rate in ["99999999999999", "1000000000000000", "1e30"] {
-      input = "name,start,target,heat_per_degree\nA,200,100,{rate}\nB,20,150,1\n"
+      input = "{header}A,200,100,{rate}\nB,20,150,1\n"
       expect run_command("--report", input: input)
         == refusal(1, "line 2: the flows carry more than 1,000,000,000,000 kW in all")
     }
@@ -115,16 +132,14 @@ test "a huge gap is refused for its size" with scenarios {
 }
 
 test "ditto marks that would join two rows are refused" with scenarios {
-  notes = """
-    name,start,target,heat_per_degree,notes
+  notes = "{header.trim()},notes\n" + """
     Flue,200,100,1,measured
     Kiln,300,100,2,"
     Oil,250,100,4,"
     Dryer,20,150,8,guess
 
     """
-  names = "name,start,target,heat_per_degree\r\n"
-    + "Flue,200,100,1\r\n\",300,100,2\r\n\",250,100,4\r\nDryer,20,150,8\r\n"
+  names = "{header.trim()}\r\nFlue,200,100,1\r\n\",300,100,2\r\n\",250,100,4\r\nDryer,20,150,8\r\n"
   refused = refusal(1, "line 3: a stray quote may have joined rows, so check any \" in this one")
   with_tool(() => {
     expect run_command("--report", input: notes) == refused
@@ -136,9 +151,9 @@ test "ditto marks that would join two rows are refused" with scenarios {
 
 test "only one comma that ends a line is free, and commas count across cells too" with scenarios {
   input = each(
-    "name,start,target,heat_per_degree,notes\n"
+    "{header.trim()},notes\n"
       + "Flue,200,100,1,\"May, June,\nJuly,\nAugust, by meter, twice\"\nDryer air,20,150,3,\n",
-    "name,start,target,heat_per_degree,meter,by,when\n"
+    "{header.trim()},meter,by,when\n"
       + "Flue,200,100,1,\",\",\"\nKiln,300,100,2,x,\",y\nDryer air,20,150,3,,,\n",
   )
   with_tool(() => {
@@ -149,8 +164,7 @@ test "only one comma that ends a line is free, and commas count across cells too
 
 test "notes may have commas, quotes and line ends, and names are free without --matches"
     with scenarios {
-  input = """
-    name,start,target,heat_per_degree,notes
+  input = "{header.trim()},notes\n" + """
     Flue,200,100,1,"May, June, July,
     and August, by meter"
     Outside heating,300,100,2,"a, b, c, d, e, f"
@@ -168,32 +182,27 @@ test "notes may have commas, quotes and line ends, and names are free without --
     No pinch: all of the hot flows' heat is reused before the gap closes to 10 °C.
 
     """
-  with_tool(() => {
-    expect run_command("--report", input: input) == CommandResult { stdout }
-  })
+  expect report_of(input) == stdout
+}
+
+// Expects the command to refuse to save over `list`, which is in the file `out`.
+fn expect_kept(list: [u8], out: Str, arguments: Str, input: Str = "") {
+  write_file(out, list)
+  expect run_command(arguments, input: input) == refusal(2, "--out would overwrite a list of flows")
+  expect read_file_bytes(out) == list
 }
 
 test "the list of flows is never overwritten" with scenarios {
-  with_tool(() => {
-    expect run_command("in.csv -o ./in.csv") == refusal(2, "--out would overwrite a list of flows")
-    expect read_file("in.csv") == textbook
-  })
+  with_tool(() => expect_kept(textbook, "in.csv", "in.csv -o ./in.csv"))
 }
 
 test "the list of flows isn't overwritten when it comes by standard input" with scenarios {
-  with_tool(() => {
-    expect run_command("-o in.csv", input: textbook)
-      == refusal(2, "--out would overwrite a list of flows")
-    expect read_file("in.csv") == textbook
-  })
+  with_tool(() => expect_kept(textbook, "in.csv", "-o in.csv", input: textbook))
 }
 
 test "a list of flows isn't overwritten when it's filtered on its way in" with scenarios {
-  with_tool(() => {
-    expect run_command("-o in.csv", input: textbook.replace("Feed,20,135,2\n", ""))
-      == refusal(2, "--out would overwrite a list of flows")
-    expect read_file("in.csv") == textbook
-  })
+  filtered = textbook.replace("Feed,20,135,2\n", "")
+  with_tool(() => expect_kept(textbook, "in.csv", "-o in.csv", input: filtered))
 }
 
 test "another plant's list of flows isn't overwritten" with scenarios {
@@ -210,17 +219,14 @@ test "another plant's list of flows isn't overwritten" with scenarios {
 
     """
   with_tool(() => {
-    write_file("a.csv", "name,start,target,heat_per_degree\nFlue,200,100,1\nWash water,20,60,1\n")
-    write_file("b.csv", other)
-    expect run_command("a.csv -o b.csv") == refusal(2, "--out would overwrite a list of flows")
-    expect read_file("b.csv") == other
+    write_file("a.csv", "{header}Flue,200,100,1\nWash water,20,60,1\n")
+    expect_kept(other, "b.csv", "a.csv -o b.csv")
     expect run_command("b.csv --report") == CommandResult { stdout }
   })
 }
 
 test "a mistake in the flows is reported before --out is looked at" with scenarios {
-  input = "name,start,target,heat_per_degree\n"
-    + "Flue,200,100,1\nSteam,120,120,1e30\nDryer air,20,150,3\n"
+  input = "{header}Flue,200,100,1\nSteam,120,120,1e30\nDryer air,20,150,3\n"
   with_tool(() => {
     expect run_command("-o in.csv", input: input)
       == refusal(1, "line 3: start and target are the same, so the flow is neither hot nor cold")
@@ -275,12 +281,7 @@ const needed_columns: [Str; 4] = ["name", "start", "target", "heat_per_degree"]
 test "a file that starts with the four columns is kept, whatever follows" (top: Top, rest: List<u8>)
     with scenarios {
   list = concat([top.text(needed_columns), rest])
-  with_tool(() => {
-    write_file("out", list)
-    expect run_command("in.csv --report -o out")
-      == refusal(2, "--out would overwrite a list of flows")
-    expect read_file_bytes("out") == list
-  })
+  with_tool(() => expect_kept(list, "out", "in.csv --report -o out"))
 }
 
 test "a file whose first row lacks a column is replaced" (top: Top, missing: u8) with scenarios {
@@ -295,18 +296,16 @@ test "a file whose first row lacks a column is replaced" (top: Top, missing: u8)
 
 test "a list is kept however far off its header ends, and even if the header has a mistake"
     with scenarios {
-  header = "name,start,target,heat_per_degree"
+  columns = header.trim()
   with_tool(() => {
     for list in [
-      concat([header]),
-      concat([",,,\n".repeat(50_000), header]),
-      concat(["x".repeat(2_000_000), ",", header]),
-      concat([header, ",start\n"]),
-      concat([header, ",in ", [u8(0xb0)], "C\n"]),
+      concat([columns]),
+      concat([",,,\n".repeat(50_000), columns]),
+      concat(["x".repeat(2_000_000), ",", columns]),
+      concat([columns, ",start\n"]),
+      concat([columns, ",in ", [u8(0xb0)], "C\n"]),
     ] {
-      write_file("out", list)
-      expect run_command("in.csv -o out") == refusal(2, "--out would overwrite a list of flows")
-      expect read_file_bytes("out") == list
+      expect_kept(list, "out", "in.csv -o out")
     }
   })
 }
@@ -346,23 +345,20 @@ test "a reader that goes away ends the tool with 141" with scenarios {
   })
 }
 
-// Expects `--matches` to add a blank line and `matches` to the report of these rows.
-fn expect_matches(options: Str, rows: Str, matches: Str) {
-  with_tool(() => {
-    input = "name,start,target,heat_per_degree\n{rows}\n"
-    figures = run_command("--report {options}", input: input).stdout
-    expect figures.starts_with("Smallest gap:")
-    expect run_command("--report --matches {options}", input: input)
-      == CommandResult { stdout: "{figures}\n{matches}\n" }
-  })
+// Expects `--matches` to add a blank line and `matches` to the report.
+fn expect_matches(list: Str, matches: Str, options: Str = "") {
+  figures = report_of(list, options)
+  expect figures.starts_with("Smallest gap:")
+  expect report_of(list, "--matches {options}") == "{figures}\n{matches}\n"
 }
 
 test "--matches follows the report with the matches above and below the pinch" with scenarios {
-  rows = """
+  list = header + """
     Wash water,20,135,2
     Kiln exhaust,170,60,3
     Dryer air,80,140,4
     Flue gas,150,30,1.5
+
     """
   matches = """
     Matches above 90 °C hot:
@@ -374,20 +370,10 @@ test "--matches follows the report with the matches above and below the pinch" w
       30 kW from Flue gas to Wash water
       60 kW from Flue gas to outside cooling
     """
-  expect_matches("", rows, matches)
+  expect_matches(list, matches)
 }
 
 test "the brickworks' matches go by the giver's row and then the taker's" with scenarios {
-  rows = """
-    Kiln exhaust,260,120,3.2
-    Cooling-zone air,340,140,1.5
-    Dryer exhaust,85,45,7.5
-    Compressor oil,90,60,2.4
-    Dryer air,15,170,3.4
-    Combustion air,15,300,1.1
-    Preheater air,130,240,2.8
-    Wash water,12,60,1.75
-    """
   matches = """
     Matches above 85 °C hot:
       270 kW from Kiln exhaust to Dryer air
@@ -405,18 +391,10 @@ test "the brickworks' matches go by the giver's row and then the taker's" with s
       5.25 kW from Compressor oil to Wash water
       51 kW from Compressor oil to outside cooling
     """
-  expect_matches("--gap 20", rows, matches)
+  expect_matches(brickworks, matches, "--gap 20")
 }
 
 test "tied pinches, and both ends of a stretch, cut the matches into parts" with scenarios {
-  rows = """
-    Flue gas,260,30,2
-    Wash water,40,80,3
-    Dryer air,80,120,1
-    Slip heating,120,160,3
-    Mould dryer,160,200,1
-    Combustion air,200,280,2
-    """
   matches = """
     Matches above 260 °C hot:
       60 kW from outside heating to Combustion air
@@ -431,16 +409,17 @@ test "tied pinches, and both ends of a stretch, cut the matches into parts" with
     Matches below 50 °C hot:
       40 kW from Flue gas to outside cooling
     """
-  expect_matches("", rows, matches)
+  expect_matches(tied, matches)
 }
 
 test "with no pinch the matches are one part, where the cold flows choose if cooling is needed"
     with scenarios {
-  rows = """
+  list = header + """
     Kiln exhaust,300,100,2
     Cooling air,300,100,2
     Combustion air,20,150,1
     Dryer air,20,120,3
+
     """
   matches = """
     Matches:
@@ -449,15 +428,10 @@ test "with no pinch the matches are one part, where the cold flows choose if coo
       300 kW from Cooling air to Dryer air
       100 kW from Cooling air to outside cooling
     """
-  expect_matches("--gap 30", rows, matches)
+  expect_matches(list, matches, "--gap 30")
 }
 
 test "the matches' figures are exact" with scenarios {
-  rows = """
-    Oil,100,50.25,1.0001
-    "Wash water, line 2",0,30.01,0.9999
-    Mould dryer,140,150,1
-    """
   matches = """
     Matches above 100 °C hot:
       10 kW from outside heating to Mould dryer
@@ -465,28 +439,30 @@ test "the matches' figures are exact" with scenarios {
       30.006999 kW from Oil to Wash water, line 2
       19.747976 kW from Oil to outside cooling
     """
-  expect_matches("--gap 10.5", rows, matches)
+  expect_matches(uneven, matches, "--gap 10.5")
 }
 
 test "flows that are too cool are all matched with the outside" with scenarios {
-  rows = """
+  list = header + """
     Dryer air,80,120,2
     Rinse water,60,30,4
+
     """
   matches = """
     Matches:
       120 kW from Rinse water to outside cooling
       80 kW from outside heating to Dryer air
     """
-  expect_matches("", rows, matches)
+  expect_matches(list, matches)
 }
 
 test "names that differ only in case are two flows, on each side of a long pinch" with scenarios {
-  rows = """
+  list = header + """
     Rinse water,60,20,2
     Flue gas,200,160,1
     dryer air,30,50,1
     Dryer air,150,180,3
+
     """
   stdout = """
     Smallest gap:     10 °C
@@ -505,10 +481,7 @@ test "names that differ only in case are two flows, on each side of a long pinch
       60 kW from Rinse water to outside cooling
 
     """
-  with_tool(() => {
-    expect run_command("--report --matches", input: "name,start,target,heat_per_degree\n{rows}\n")
-      == CommandResult { stdout }
-  })
+  expect report_of(list, "--matches") == stdout
 }
 
 test "--matches adds the matches to the chart" with scenarios {
@@ -521,7 +494,8 @@ test "--matches adds the matches to the chart" with scenarios {
 
 test "the report prints a long name whole" with scenarios {
   name = "Kiln ".repeat(20) + "exhaust"
-  expect_matches("", "{name},2000,1000,2\nAir,0,500,4", "Matches:\n  2,000 kW from {name} to Air")
+  list = "{header}{name},2000,1000,2\nAir,0,500,4\n"
+  expect_matches(list, "Matches:\n  2,000 kW from {name} to Air")
 }
 
 test "--matches refuses a bad name or a 201st flow, and prints and saves nothing" with scenarios {
@@ -544,7 +518,7 @@ test "--matches refuses a bad name or a 201st flow, and prints and saves nothing
       ),
       (crowd, "line 202: --matches takes at most 200 flows"),
     ] {
-      input = "name,start,target,heat_per_degree\n{rows}"
+      input = "{header}{rows}"
       for options in ["", "--report", "-o out"] {
         expect run_command("--matches {options}", input: input) == refusal(1, message)
       }
@@ -557,8 +531,7 @@ test "--matches refuses a bad name or a 201st flow, and prints and saves nothing
 
 test "the chart's matches say which of two long names is meant" with scenarios {
   duct = "Tunnel kiln 2 cooling zone exhaust air duct"
-  input = "name,start,target,heat_per_degree\n"
-    + "{duct} north,200,100,1\n{duct} south,300,100,2\nDryer air,20,150,3\n"
+  input = "{header}{duct} north,200,100,1\n{duct} south,300,100,2\nDryer air,20,150,3\n"
   with_tool(() => {
     expect run_command("--matches", input: input).stdout
       .contains(">390 kW from {duct} south to Dryer air<")
@@ -566,7 +539,7 @@ test "the chart's matches say which of two long names is meant" with scenarios {
 }
 
 test "--matches refuses a flow that's named like the outside" with scenarios {
-  input = "name,start,target,heat_per_degree\nOutside heating,100,50,1\nB,10,140,1\n"
+  input = "{header}Outside heating,100,50,1\nB,10,140,1\n"
   with_tool(() => {
     expect run_command("--report --matches", input: input) == refusal(
       1,
@@ -576,8 +549,7 @@ test "--matches refuses a flow that's named like the outside" with scenarios {
 }
 
 test "--matches refuses a name that only has more spaces than an earlier one" with scenarios {
-  input = "name,start,target,heat_per_degree\n"
-    + "Flue,200,100,3\nDryer air,20,150,1\nDryer  air,20,100,1\n"
+  input = "{header}Flue,200,100,3\nDryer air,20,150,1\nDryer  air,20,100,1\n"
   with_tool(() => {
     expect run_command("--matches", input: input) == refusal(
       1,
@@ -586,26 +558,7 @@ test "--matches refuses a name that only has more spaces than an earlier one" wi
   })
 }
 
-// Expects `--whole` to give this report of these rows.
-fn expect_whole(options: Str, rows: Str, expected: Str) {
-  with_tool(() => {
-    input = "name,start,target,heat_per_degree\n{rows}\n"
-    expect run_command("--report --whole {options}", input: input)
-      == CommandResult { stdout: "{expected}\n" }
-  })
-}
-
 test "--whole rounds the brickworks' halves up" with scenarios {
-  rows = """
-    Kiln exhaust,260,120,3.2
-    Cooling-zone air,340,140,1.5
-    Dryer exhaust,85,45,7.5
-    Compressor oil,90,60,2.4
-    Dryer air,15,170,3.4
-    Combustion air,15,300,1.1
-    Preheater air,130,240,2.8
-    Wash water,12,60,1.75
-    """
   expected = """
     Smallest gap:     20 °C
     Hot flows give:   1,120 kW
@@ -614,16 +567,12 @@ test "--whole rounds the brickworks' halves up" with scenarios {
     Outside heating:  164 kW
     Outside cooling:  51 kW
     Pinch: 85 °C hot, 65 °C cold
+
     """
-  expect_whole("--gap 20", rows, expected)
+  expect report_of(brickworks, "--whole --gap 20") == expected
 }
 
 test "--whole leaves the gap and the temperatures their decimals" with scenarios {
-  rows = """
-    Oil,100,50.25,1.0001
-    "Wash water, line 2",0,30.01,0.9999
-    Mould dryer,140,150,1
-    """
   expected = """
     Smallest gap:     10.5 °C
     Hot flows give:   50 kW
@@ -632,19 +581,12 @@ test "--whole leaves the gap and the temperatures their decimals" with scenarios
     Outside heating:  10 kW
     Outside cooling:  20 kW
     Pinch: 100 °C hot, 89.5 °C cold
+
     """
-  expect_whole("--gap 10.5", rows, expected)
+  expect report_of(uneven, "--whole --gap 10.5") == expected
 }
 
 test "--whole leaves whole figures and tied pinches as they are" with scenarios {
-  rows = """
-    Flue gas,260,30,2
-    Wash water,40,80,3
-    Dryer air,80,120,1
-    Slip heating,120,160,3
-    Mould dryer,160,200,1
-    Combustion air,200,280,2
-    """
   expected = """
     Smallest gap:     10 °C
     Hot flows give:   460 kW
@@ -655,14 +597,16 @@ test "--whole leaves whole figures and tied pinches as they are" with scenarios 
     Pinch 1: 50 °C hot, 40 °C cold
     Pinch 2: 130 °C hot, 120 °C cold
     Pinch 3: 210 to 260 °C hot, 200 to 250 °C cold
+
     """
-  expect_whole("", rows, expected)
+  expect report_of(tied, "--whole") == expected
 }
 
 test "--whole can round up to a thousand, and keeps the reason for no pinch" with scenarios {
-  rows = """
+  list = header + """
     Kiln exhaust,400,150,6.0032
     Dryer air,20,120,9.996
+
     """
   expected = """
     Smallest gap:     10 °C
@@ -672,14 +616,16 @@ test "--whole can round up to a thousand, and keeps the reason for no pinch" wit
     Outside heating:  0 kW
     Outside cooling:  501 kW
     No pinch: the cold flows get all that they need before the gap closes to 10 °C.
+
     """
-  expect_whole("", rows, expected)
+  expect report_of(list, "--whole") == expected
 }
 
 test "a plant whose cooling is written as 0 kW keeps its pinch" with scenarios {
-  rows = """
+  list = header + """
     Flue gas,150,49.8,2
     Wash water,40,160,2.5
+
     """
   expected = """
     Smallest gap:     10 °C
@@ -689,14 +635,16 @@ test "a plant whose cooling is written as 0 kW keeps its pinch" with scenarios {
     Outside heating:  100 kW
     Outside cooling:  0 kW
     Pinch: 50 °C hot, 40 °C cold
+
     """
-  expect_whole("", rows, expected)
+  expect report_of(list, "--whole") == expected
 }
 
 test "--whole rounds each side of a plant that recovers nothing" with scenarios {
-  rows = """
+  list = header + """
     Dryer air,80,120,2.0125
     Rinse water,60,30,4.0166
+
     """
   expected = """
     Smallest gap:     10 °C
@@ -706,14 +654,16 @@ test "--whole rounds each side of a plant that recovers nothing" with scenarios 
     Outside heating:  81 kW
     Outside cooling:  120 kW
     No pinch: no hot flow starts as much as 10 °C above a cold one.
+
     """
-  expect_whole("", rows, expected)
+  expect report_of(list, "--whole") == expected
 }
 
 test "--whole doesn't write 10.5 + 10.5 = 21 as 11 + 11 = 21" with scenarios {
-  rows = """
+  list = header + """
     Oil,110,100,1.05
     Air,20,40,1.05
+
     """
   expected = """
     Smallest gap:     10 °C
@@ -723,16 +673,18 @@ test "--whole doesn't write 10.5 + 10.5 = 21 as 11 + 11 = 21" with scenarios {
     Outside heating:  10 kW
     Outside cooling:  0 kW
     No pinch: all of the hot flows' heat is reused before the gap closes to 10 °C.
+
     """
-  expect_whole("", rows, expected)
+  expect report_of(list, "--whole") == expected
 }
 
 test "--whole can round both the heating and the cooling the other way" with scenarios {
-  rows = """
+  list = header + """
     Flue gas,110,100,1.05
     Rinse water,30,20,3.05
     Wash water,40,50,1.05
     Dryer air,150,160,2.05
+
     """
   expected = """
     Smallest gap:     10 °C
@@ -743,8 +695,9 @@ test "--whole can round both the heating and the cooling the other way" with sce
     Outside cooling:  30 kW
     Pinch 1: 50 °C hot, 40 °C cold
     Pinch 2: 110 °C hot, 100 °C cold
+
     """
-  expect_whole("", rows, expected)
+  expect report_of(list, "--whole") == expected
 }
 
 test "--whole rounds the chart's figures too" with scenarios {
@@ -755,7 +708,7 @@ test "--whole rounds the chart's figures too" with scenarios {
 }
 
 test "--whole with --matches is a wrong option, which prints and saves nothing" with scenarios {
-  input = "name,start,target,heat_per_degree\nKiln exhaust,260,120,3.2\nDryer air,15,170,3.4\n"
+  input = "{header}Kiln exhaust,260,120,3.2\nDryer air,15,170,3.4\n"
   with_tool(() => {
     for options in [
       "--report --whole --matches",

@@ -5,7 +5,7 @@ import ./flows { Flow, Plant }
 import ./picture {
   boxes, elements, font_sizes, is_close, measured_words, number, odd_words, real_width, writings,
 }
-import ./samples { ScaledPlant, Shape, flow }
+import ./samples { ScaledPlant, Shape, flow, header }
 
 // The panel's headings and lines, from the top down.
 fn panel_words(picture: Str) -> List<Text> {
@@ -181,7 +181,7 @@ test "no flow reads the same as another or as the outside, unless it's refused" 
     each("", "Tunnel kiln 2 cooling zone exhaust air", "Tunnel kiln 2 cooling zone exhaust duct")
 
   // The flows are too cool to warm each other, so each has one line, with the outside.
-  var text = "name,start,target,heat_per_degree\n", typed = List<Text>()
+  var text = Text(header), typed = List<Text>()
   for at, pieces in names {
     name = stem + pieces.map(piece => piece.words).join("")
     text.add("{name},{if at % 2 == 0 { "21,20" } else { "80,81" }},1\n")
