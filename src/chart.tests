@@ -2,11 +2,12 @@
 import ./flow_list { parse_plant }
 import ./flows { Flow, Plant }
 import ./picture {
-  attribute, boxes, elements, font_sizes, measured_words, number, odd_words, real_width, shapes,
-  writings,
+  attribute, boxes, elements, font_sizes, number, real_width, shapes, words_in, writings,
 }
 import ./problems { InvalidFlows }
-import ./samples { ScaledPlant, Shape, SmallFlows, Step, flow, flows_of, header, textbook_plant }
+import ./samples {
+  ScaledPlant, Shape, SmallFlows, Step, flow, flows_of, header, saw_toothed_study, textbook_plant,
+}
 import ./svg { Point }
 import ./units { Degrees, Gap, Heat }
 
@@ -57,13 +58,8 @@ test "the headline counts tied pinches, which are then listed" {
 }
 
 test "however many pinches tie, each is listed in a place of its own on the page" {
-  count = each(2, 3, 61)
-  var cold = List<Flow>()
-  for n in 0..2 * count - 2 {
-    cold.push(flow(Degrees(n), Degrees(n + 1), if n % 2 == 0 { 3 } else { 1 }))
-  }
-
-  study = Study(Plant { hot: [flow(10, Degrees(2 * count + 8), 2)], cold }, 10)
+  (count, degrees) = each((2, 1), (3, 1), (61, 1), (61, 5))
+  study = saw_toothed_study(count, degrees)
   picture = chart(study, "")
   [paper] = boxes(picture, "paper") else panic("there's one page")
   expect picture.contains(
@@ -92,11 +88,11 @@ test "a long heading in capitals stays on the page" {
 test "a heading with tabs stays on the page" { expect_heading_fits("W\t".repeat(60)) }
 
 test "any heading stays on the page, at a size that can be read" (choices: List<u8>, count: u8) {
-  expect_heading_fits(measured_words(choices, count))
+  expect_heading_fits(words_in(:plain, choices, count))
 }
 
 test "a heading stays on the page whatever characters it holds" (choices: List<u8>, count: u8) {
-  expect_heading_fits(odd_words(choices, count), least_size: 3)
+  expect_heading_fits(words_in(:odd, choices, count), least_size: 3)
 }
 
 fn expect_heading_fits(title: Str, least_size: F64 = 15) {
@@ -163,21 +159,6 @@ test "each pinch is marked at its ends, on both curves, and is named" (
 }
 
 fn is_near(a: Point, b: Point) -> Bool { (a.x - b.x).abs() < 0.01 and (a.y - b.y).abs() < 0.01 }
-
-test "a crowd of tied pinches is all marked and listed, and no label hides another" {
-  var cold = List<Flow>()
-  for n in 0..60 {
-    cold.push(flow(Degrees(10 * n), Degrees(10 * n + 5), 3))
-    cold.push(flow(Degrees(10 * n + 5), Degrees(10 * n + 10), 1))
-  }
-
-  picture = chart(Study(Plant { hot: [flow(10, 610, 2)], cold }, 10), "")
-  expect elements(picture, "pinch").size == 61 and elements(picture, "listed").size == 61
-
-  labels = boxes(picture, "label")
-  expect labels.size > 5
-  for at, box in labels { expect not labels[..at].any(other => other.overlaps(box)) }
-}
 
 test "the savings never rise with the gap, and the chosen gap is marked on their line" (
   hot: SmallFlows,

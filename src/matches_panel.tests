@@ -2,9 +2,7 @@
 import ./chart { chart }
 import ./flow_list { parse_plant }
 import ./flows { Flow, Plant }
-import ./picture {
-  boxes, elements, font_sizes, is_close, measured_words, number, odd_words, real_width, writings,
-}
+import ./picture { boxes, elements, font_sizes, is_close, number, real_width, words_in, writings }
 import ./samples { ScaledPlant, Shape, flow, header }
 
 // The panel's headings and lines, from the top down.
@@ -139,17 +137,18 @@ test "the widest names stay on the page" {
 
 test "any names stay on the page" (giver: List<u8>, taker: List<u8>, count: u8) {
   // The first letters differ, so that long names are cut.
-  picture = chart_of_pair("W" + measured_words(giver, count), "M" + measured_words(taker, count))
+  picture =
+    chart_of_pair("W" + words_in(:plain, giver, count), "M" + words_in(:plain, taker, count))
   expect_clear_layout(picture, below: 1000)
 }
 
 test "names stay on the page whatever characters they hold" (choices: List<u8>, count: u8) {
-  name = odd_words(choices, count)
+  name = words_in(:odd, choices, count)
   expect_clear_layout(chart_of_pair("W{name}", "M{name}"), below: 1000, least_size: 2)
 }
 
 test "any names that are alike but for their ends stay on the page" (start: List<u8>, count: u8) {
-  name = measured_words(start.first_items(8), count)
+  name = words_in(:plain, start.first_items(8), count)
   expect_clear_layout(chart_of_pair("{name}a", "{name}b"), below: 1000, least_size: 0.000001)
 }
 

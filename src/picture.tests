@@ -104,21 +104,23 @@ const odd_widths: List<(Text, Int)> = [
   ("ᙱ‱", 174),
 ]
 
-// Repeats a few characters, of which any or all may be odd ones.
-pub fn odd_words(choices: [u8], count: Int) -> Text {
-  glyphs = "Wi".char_list() + odd_widths.flat_map(row => row.0.char_list())
+// Odd words may have some plain letters too.
+pub type Alphabet = plain | odd
+
+// Repeats a few measured characters, so that a text can be all wide ones or all narrow. Odd words
+// have at most three different ones, or the widest would seldom fill a text.
+pub fn words_in(alphabet: Alphabet, choices: [u8], count: Int) -> Text {
+  (glyphs, chosen) = match alphabet {
+    :plain => (characters(glyph_widths), choices)
+    :odd => ("Wi".char_list() + characters(odd_widths), choices.first_items(3))
+  }
+
   var words = ""
-  for choice in choices.first_items(3) { words.push_char(glyphs[Int(choice) % glyphs.size]) }
+  for choice in chosen { words.push_char(glyphs[Int(choice) % glyphs.size]) }
   words.repeat(count)
 }
 
-// Repeats a few of the measured characters, so that a text can be all wide ones or all narrow.
-pub fn measured_words(choices: [u8], count: Int) -> Text {
-  glyphs = glyph_widths.flat_map(row => row.0.char_list())
-  var words = ""
-  for choice in choices { words.push_char(glyphs[Int(choice) % glyphs.size]) }
-  words.repeat(count)
-}
+fn characters(widths: [(Text, Int)]) -> List<Char> { widths.flat_map(row => row.0.char_list()) }
 
 // How long some words are in the widest font that the chart asks for.
 pub fn real_width(words: Str, font_size: F64) -> F64 {

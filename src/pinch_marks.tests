@@ -1,9 +1,9 @@
 import ./chart { chart }
-import ./flows { Flow, Plant }
+import ./flows { Plant }
 import ./picture {
   Panel, boxes, dots, follows, is_at, is_close, read_curves_panel, shapes, traces, writings,
 }
-import ./samples { ScaledPlant, Shape, flow }
+import ./samples { ScaledPlant, Shape, flow, saw_toothed_study }
 import ./units { Degrees, figure }
 import ./slide
 
@@ -15,13 +15,9 @@ test "the pinches' marks, bands and labels are right for any plant" (plant: Scal
   expect_true_pinches(plant.study())
 }
 
-test "in a crowd, each label is beside the pinch that it names" {
-  var cold = List<Flow>()
-  for n in 0..120 {
-    cold.push(flow(Degrees(5 * n), Degrees(5 * n + 5), if n % 2 == 0 { 3 } else { 1 }))
-  }
-
-  study = Study(Plant { hot: [flow(10, 610, 2)], cold }, 10)
+test "in a crowd, every pinch is marked, and each label is beside the pinch that it names" {
+  study = saw_toothed_study(61, 5)
+  expect study.pinches.size == 61
   expect 5 < boxes(chart(study, ""), "label").size < study.pinches.size
   expect_true_pinches(study)
 }

@@ -35,6 +35,17 @@ pub fn textbook_plant() -> Plant {
   Plant { hot: [flow(60, 170, 3), flow(30, 150, 1.5)], cold: [flow(20, 135, 2), flow(80, 140, 4)] }
 }
 
+// A saw-toothed cold curve, which touches the gap `pinches` times under a straight hot one. Each
+// side of a tooth is `degrees` high.
+pub fn saw_toothed_study(pinches: Int, degrees: Int) -> Study {
+  sides = 2 * (pinches - 1)
+  cold = List.filled_by(sides, n => {
+    flow(Degrees(n * degrees), Degrees((n + 1) * degrees), if n % 2 == 0 { 3 } else { 1 })
+  })
+
+  Study(Plant { hot: [flow(10, Degrees(sides * degrees + 10), 2)], cold }, 10)
+}
+
 // A small plant that's moved and stretched, so that it keeps its ties at any size.
 pub data ScaledPlant {
   hot: SmallFlows,

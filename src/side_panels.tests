@@ -1,8 +1,8 @@
 import ./chart { chart }
 import ./flows { Plant }
 import ./picture {
-  Writing, boxes, follows, font_sizes, is_close, measured_words, odd_words, read_curves_panel,
-  real_width, shapes, writings,
+  Writing, boxes, follows, font_sizes, is_close, read_curves_panel, real_width, shapes, words_in,
+  writings,
 }
 import ./samples { ScaledPlant, Shape, flow }
 import ./units { Degrees }
@@ -89,11 +89,11 @@ test "a name with tabs doesn't run into the key" {
 }
 
 test "any name stays beside the plot, at a size that can be read" (choices: List<u8>, count: u8) {
-  expect_names_fit(measured_words(choices, count))
+  expect_names_fit(words_in(:plain, choices, count))
 }
 
 test "a name stays beside the plot whatever characters it holds" (choices: List<u8>, count: u8) {
-  expect_names_fit(odd_words(choices, count), least_size: 2)
+  expect_names_fit(words_in(:odd, choices, count), least_size: 2)
 }
 
 // The flows are at the very top and bottom, where a name has least room.
