@@ -1,41 +1,16 @@
-// These tests read the shapes back from the SVG, and measure them.
+// What belongs to the chart as a whole: its heading, its layout, its styles and --whole. What one
+// panel draws is tested in that panel's file, by the numbers on its axes.
 import ./flow_list { parse_plant }
 import ./flows { Flow, Plant }
 import ./picture {
-  attribute, boxes, elements, font_sizes, number, real_width, shapes, words_in, writings,
+  attribute, boxes, font_sizes, read_curves_panel, read_savings_panel, real_width, shapes, words_in,
+  writings,
 }
 import ./problems { InvalidFlows }
 import ./samples {
-  ScaledPlant, Shape, SmallFlows, Step, flow, flows_of, header, saw_toothed_study, textbook_plant,
+  ScaledPlant, Shape, SmallFlows, Step, flow, header, saw_toothed_study, small_study,
 }
-import ./svg { Point }
-import ./units { Degrees, Gap, Heat }
-
-fn small_study(hot: SmallFlows, cold: SmallFlows, gap: Step) -> Study {
-  Study(Plant { hot: flows_of(hot), cold: flows_of(cold) }, Degrees(gap))
-}
-
-// The height of some lines at `x`, or none if they don't get there.
-fn y_at(lines: [List<Point>], x: F64) -> F64? {
-  for line in lines {
-    for at in 1..line.size {
-      (a, b) = (line[at - 1], line[at])
-      if min(a.x, b.x) < x <= max(a.x, b.x) { return a.y + (b.y - a.y) * (x - a.x) / (b.x - a.x) }
-    }
-  }
-
-  none
-}
-
-// Positions are rounded to 0.01 px, and a steep line magnifies that.
-const tolerance = 0.5
-
-test "the textbook's amounts are in the picture" {
-  picture = chart(Study(textbook_plant(), 10), "Works")
-  expect elements(picture, "heading cooling")[0].contains(">60 kW<")
-  expect elements(picture, "heading recovered")[0].contains(">450 kW<")
-  expect elements(picture, "heading heating")[0].contains(">20 kW<")
-}
+import ./units { Gap }
 
 fn words_of(picture: Str, class: Str) -> List<Text> {
   writings(picture, class).map(writing => writing.words)
@@ -57,6 +32,16 @@ test "the headline counts tied pinches, which are then listed" {
     == ["Pinch 1: 50 °C hot, 40 °C cold", "Pinch 2: 130 °C hot, 120 °C cold"]
 }
 
+test "the chart has each line that the report gives for the pinches" (
+  hot: SmallFlows,
+  cold: SmallFlows,
+  gap: Step,
+) {
+  study = small_study(hot, cold, gap)
+  picture = chart(study, "")
+  expect pinch_lines(study).all(line => picture.contains(">{line.replace("'", "&#39;")}<"))
+}
+
 test "however many pinches tie, each is listed in a place of its own on the page" {
   (count, degrees) = each((2, 1), (3, 1), (61, 1), (61, 5))
   study = saw_toothed_study(count, degrees)
@@ -73,6 +58,12 @@ test "however many pinches tie, each is listed in a place of its own on the page
     expect paper.contains(place) and place.top > savings_area.bottom() + 50
     expect not places[..at].any(other => other.overlaps(place))
   }
+}
+
+test "each plot fills the area that's laid out for it" {
+  picture = chart(each(Shape.all).study(), "")
+  expect read_curves_panel(picture).area == curves_area
+  expect read_savings_panel(picture).area == savings_area
 }
 
 test "the heading is cut at 70 columns" {
@@ -101,121 +92,6 @@ fn expect_heading_fits(title: Str, least_size: F64 = 15) {
   size = font_sizes(picture, "title")[0]
   expect size >= least_size
   expect heading.at.x + real_width(heading.words, size) <= boxes(picture, "paper")[0].right()
-}
-
-test "as drawn, the curves keep the gap, and the shading is just what's between them" (
-  hot: SmallFlows,
-  cold: SmallFlows,
-  gap: Step,
-) {
-  study = small_study(hot, cold, gap)
-  picture = chart(study, "")
-  plot = curves_plot(study, curves_area)
-  (hot_lines, cold_lines) = (shapes(picture, "curve hot"), shapes(picture, "curve cold"))
-  shading = shapes(picture, "shading")
-
-  // Every corner is at a whole kW, so this looks halfway between them.
-  var overlap: Heat = 0
-  for kilowatt in 0..plot.x_axis.high.to_int(:down) {
-    x = plot.x(Heat(kilowatt) + 0.5)
-    (some(hot_y), some(cold_y)) = (y_at(hot_lines, x), y_at(cold_lines, x)) else {
-      expect y_at(shading, x) is none
-      continue
-    }
-
-    overlap += 1
-    expect cold_y - hot_y >= plot.y(0) - plot.y(Degrees(gap)) - tolerance
-    expect y_at(shading, x) is some(top) and (top - hot_y).abs() < tolerance
-    expect y_at([shading[0].reversed()], x) is some(bottom) and (bottom - cold_y).abs() < tolerance
-  }
-
-  expect overlap == study.balance.recovered
-}
-
-test "each pinch is marked at its ends, on both curves, and is named" (
-  hot: SmallFlows,
-  cold: SmallFlows,
-  gap: Step,
-) {
-  study = small_study(hot, cold, gap)
-  picture = chart(study, "")
-  plot = curves_plot(study, curves_area)
-  var ends = study.pinches.flat_map(pinch => List.filled(1, pinch.low) + [pinch.high])
-  ends.dedup()
-
-  bars = shapes(picture, "pinch")
-  expect bars.size == ends.size
-  for at, t in ends {
-    // The place is worked out from the hot curve, where the drawing uses the cold one.
-    heat = study.hot.heat_at(t + study.gap)
-    expect is_near(bars[at][0], plot.at(heat, t))
-      and is_near(bars[at][1], plot.at(heat, t + study.gap))
-  }
-
-  expect elements(picture, "pinch-band").size
-    == study.pinches.count(pinch => pinch.low < pinch.high)
-  expect elements(picture, "pinch-name").is_empty() == study.pinches.is_empty()
-  expect pinch_lines(study).all(line => picture.contains(">{line.replace("'", "&#39;")}<"))
-}
-
-fn is_near(a: Point, b: Point) -> Bool { (a.x - b.x).abs() < 0.01 and (a.y - b.y).abs() < 0.01 }
-
-test "the savings never rise with the gap, and the chosen gap is marked on their line" (
-  hot: SmallFlows,
-  cold: SmallFlows,
-  gap: Step,
-) {
-  study = small_study(hot, cold, gap)
-  picture = chart(study, "")
-  [line] = shapes(picture, "savings") else panic("there's one line")
-  for at in 1..line.size {
-    expect line[at].x >= line[at - 1].x and line[at].y >= line[at - 1].y
-  }
-
-  expect line[0].x == savings_area.left
-  expect line[line.size - 1] == point(savings_area.right(), savings_area.bottom())
-
-  [dot] = elements(picture, "chosen-dot") else panic("there's one dot")
-  expect line.has(point(number(attribute(dot, "cx")), number(attribute(dot, "cy"))))
-  expect picture.contains(">{kilowatts(study.balance.recovered)} at {gap} °C<")
-}
-
-test "the textbook's savings are drawn to scale" {
-  picture = chart(Study(textbook_plant(), 10), "")
-  line = shapes(picture, "savings")
-
-  // They're 470 kW with no gap and 360 kW at 30 °C, on an axis that ends at 150 °C.
-  y = y_at(line, savings_area.left + savings_area.width * 30 / 150)
-    else panic("the line gets there")
-  expect ((savings_area.bottom() - y) / (savings_area.bottom() - line[0][0].y) - 360.0 / 470).abs()
-    < 0.001
-}
-
-test "a range with no flow is dotted" {
-  plant = Plant { hot: [flow(20, 60, 2), flow(160, 200, 1)], cold: [flow(30, 180, 1)] }
-  picture = chart(Study(plant, 10), "")
-  expect shapes(picture, "curve hot").size == 2 and shapes(picture, "skipped cold").size == 0
-  expect shapes(picture, "skipped hot") is [[a, b]] and a.x == b.x and a.y > b.y
-}
-
-test "each flow is an arrow from its start to its target" {
-  study = Study(textbook_plant(), 10)
-  picture = chart(study, "")
-  plot = curves_plot(study, curves_area)
-  arrows = shapes(picture, "flow hot") + shapes(picture, "flow cold")
-  expect arrows.size == 4
-  for at, (start, target) in [(170, 60), (150, 30), (20, 135), (80, 140)] {
-    x = arrows[at][0].x
-    expect is_near(arrows[at][0], point(x, plot.y(Degrees(start))))
-    expect is_near(arrows[at][1], point(x, plot.y(Degrees(target))))
-  }
-}
-
-test "both balances are written out as sums" {
-  picture = chart(Study(textbook_plant(), 10), "")
-  amounts = picture.lines().filter(line => line.contains("class='amount "))
-  expect amounts.size == 6
-  for at, heat in [450, 20, 470, 450, 60, 510] { expect amounts[at].contains(">{heat} kW<") }
 }
 
 // SVG gives a line no stroke and a shape a black fill, so a class without a rule would hide the

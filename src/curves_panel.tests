@@ -1,6 +1,9 @@
 import ./chart { chart }
-import ./picture { Panel, boxes, follows, is_close, read_curves_panel, shapes, writings }
-import ./samples { ScaledPlant, Shape }
+import ./flows { Plant }
+import ./picture {
+  Panel, boxes, elements, follows, is_close, read_curves_panel, shapes, writings, y_at,
+}
+import ./samples { ScaledPlant, Shape, SmallFlows, Step, flow, small_study }
 import ./slide { Balance }
 
 test "by the numbers on its axes, the main panel is right for each shape of plant" {
@@ -9,6 +12,53 @@ test "by the numbers on its axes, the main panel is right for each shape of plan
 
 test "by the numbers on its axes, the main panel is right for any plant" (plant: ScaledPlant) {
   expect_true_panel(plant.study())
+}
+
+test "the textbook's amounts are over their zones" {
+  drawn = chart(Shape.textbook.study(), "Works")
+  expect elements(drawn, "heading cooling")[0].contains(">60 kW<")
+  expect elements(drawn, "heading recovered")[0].contains(">450 kW<")
+  expect elements(drawn, "heading heating")[0].contains(">20 kW<")
+}
+
+test "a range with no flow is dotted" {
+  plant = Plant { hot: [flow(20, 60, 2), flow(160, 200, 1)], cold: [flow(30, 180, 1)] }
+  drawn = chart(Study(plant, 10), "")
+  expect shapes(drawn, "curve hot").size == 2 and shapes(drawn, "skipped cold").size == 0
+  expect shapes(drawn, "skipped hot") is [[a, b]] and a.x == b.x and a.y > b.y
+}
+
+// Positions are rounded to 0.01 px, and a steep line magnifies that.
+const tolerance = 0.5
+
+// The tests above trust the study's corners. This one measures only the lines that are drawn.
+test "as drawn, the curves keep the gap, and the shading is just what's between them" (
+  hot: SmallFlows,
+  cold: SmallFlows,
+  gap: Step,
+) {
+  study = small_study(hot, cold, gap)
+  drawn = chart(study, "")
+  panel = read_curves_panel(drawn)
+  (hot_lines, cold_lines) = (shapes(drawn, "curve hot"), shapes(drawn, "curve cold"))
+  shading = shapes(drawn, "shading")
+
+  // Every corner is at a whole kW, so this looks halfway between them.
+  var overlap: Heat = 0
+  for kilowatt in 0..(study.balance.cooling + study.cold.total()).to_int(:down) {
+    x = panel.x.pixel(F64(kilowatt) + 0.5)
+    (some(hot_y), some(cold_y)) = (y_at(hot_lines, x), y_at(cold_lines, x)) else {
+      expect y_at(shading, x) is none
+      continue
+    }
+
+    overlap += 1
+    expect cold_y - hot_y >= panel.y.pixel(0) - panel.y.pixel(F64(gap)) - tolerance
+    expect y_at(shading, x) is some(top) and (top - hot_y).abs() < tolerance
+    expect y_at([shading[0].reversed()], x) is some(bottom) and (bottom - cold_y).abs() < tolerance
+  }
+
+  expect overlap == study.balance.recovered
 }
 
 fn expect_true_panel(study: Study) {

@@ -1,5 +1,5 @@
-import ./flows { Flow, Plant }
-import ./samples { ScaledPlant, Shape, SmallFlow, SmallFlows, Step, flows_of }
+import ./flows { Flow }
+import ./samples { ScaledPlant, Shape, SmallFlow, SmallFlows, Step, small_study }
 
 fn line(giver: Size?, taker: Size?, heat: Heat) -> Match { Match { giver, taker, heat } }
 
@@ -47,7 +47,7 @@ fn heat_of(flow: Flow) -> Int { flow.rate.units * (flow.high - flow.low).units }
 // The model follows the rules in NOTES.md word for word, in whole degrees and kW. Unlike the code,
 // it raises the cold flows, and keeps a table of every pair.
 test "the matches agree with a plain model" (hot: SmallFlows, cold: SmallFlows, gap: Step) {
-  study = Study(Plant { hot: flows_of(hot), cold: flows_of(cold) }, Degrees(gap))
+  study = small_study(hot, cold, gap)
   raised = cold.map(each => ModelFlow { ..model_flow(each), low: each.low + gap })
   var cuts: List<Temperature?> = [none]
   for pinch in study.pinches {

@@ -22,6 +22,18 @@ pub fn shapes(picture: Str, class: Str) -> List<List<Point>> {
   }))
 }
 
+// The height of some lines at `x`, or none if they don't get there.
+pub fn y_at(lines: [List<Point>], x: F64) -> F64? {
+  for line in lines {
+    for at in 1..line.size {
+      (a, b) = (line[at - 1], line[at])
+      if min(a.x, b.x) < x <= max(a.x, b.x) { return a.y + (b.y - a.y) * (x - a.x) / (b.x - a.x) }
+    }
+  }
+
+  none
+}
+
 pub fn dots(picture: Str, class: Str) -> List<Point> {
   elements(picture, class)
     .map(dot => point(number(attribute(dot, "cx")), number(attribute(dot, "cy"))))
@@ -133,10 +145,12 @@ pub fn real_width(words: Str, font_size: F64) -> F64 {
 }
 
 // Positions are rounded to 0.01 px, and a scale magnifies that beyond its first and last numbers.
-pub fn is_close(a: F64, b: F64) -> Bool { (a - b).abs() < 0.05 }
+const scale_error = 0.05
 
-pub fn is_at(drawn: Point, expected: Point) -> Bool {
-  is_close(drawn.x, expected.x) and is_close(drawn.y, expected.y)
+pub fn is_close(a: F64, b: F64, within: F64 = scale_error) -> Bool { (a - b).abs() < within }
+
+pub fn is_at(drawn: Point, expected: Point, within: F64 = scale_error) -> Bool {
+  is_close(drawn.x, expected.x, within) and is_close(drawn.y, expected.y, within)
 }
 
 pub fn follows(drawn: [Point], expected: [Point]) -> Bool {

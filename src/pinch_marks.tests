@@ -3,7 +3,7 @@ import ./flows { Plant }
 import ./picture {
   Panel, boxes, dots, follows, is_at, is_close, read_curves_panel, shapes, traces, writings,
 }
-import ./samples { ScaledPlant, Shape, flow, saw_toothed_study }
+import ./samples { ScaledPlant, Shape, SmallFlows, Step, flow, saw_toothed_study, small_study }
 import ./units { Degrees, figure }
 import ./slide
 
@@ -13,6 +13,28 @@ test "the pinches' marks, bands and labels are right for each shape of plant" {
 
 test "the pinches' marks, bands and labels are right for any plant" (plant: ScaledPlant) {
   expect_true_pinches(plant.study())
+}
+
+// The axes' numbers only place a point to 0.05 px. Just this test asks the drawing for its scale,
+// so that it can hold the marks to the 0.01 px that they're written in.
+test "each mark is exactly where the main panel's own scale puts it" (
+  hot: SmallFlows,
+  cold: SmallFlows,
+  gap: Step,
+) {
+  study = small_study(hot, cold, gap)
+  drawn = chart(study, "")
+  plot = curves_panel.curves_plot(study, read_curves_panel(drawn).area)
+  var ends = study.pinches.flat_map(pinch => List.filled(1, pinch.low) + [pinch.high])
+  ends.dedup()
+
+  bars = shapes(drawn, "pinch")
+  expect bars.size == ends.size
+  for at, t in ends {
+    heat = study.hot.heat_at(t + study.gap)
+    expect is_at(bars[at][0], plot.at(heat, t), within: 0.01)
+    expect is_at(bars[at][1], plot.at(heat, t + study.gap), within: 0.01)
+  }
 }
 
 test "in a crowd, every pinch is marked, and each label is beside the pinch that it names" {

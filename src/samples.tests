@@ -25,6 +25,10 @@ pub fn flows_of(small: [SmallFlow]) -> List<Flow> {
   small.map(each => flow(Degrees(each.low), Degrees(each.low + each.span), Rate(each.rate)))
 }
 
+pub fn small_study(hot: SmallFlows, cold: SmallFlows, gap: Step) -> Study {
+  Study(Plant { hot: flows_of(hot), cold: flows_of(cold) }, Degrees(gap))
+}
+
 // The heat, in kW, that the flows carry between `degree` and one degree above it.
 pub fn heat_in_degree(small: [SmallFlow], degree: Int) -> Int {
   small.filter(each => each.low <= degree < each.low + each.span).sum(each => Int(each.rate))

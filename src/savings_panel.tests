@@ -1,6 +1,6 @@
 import ./chart { chart }
-import ./picture { dots, follows, is_close, read_savings_panel, shapes, writings }
-import ./samples { ScaledPlant, Shape }
+import ./picture { dots, follows, is_close, read_savings_panel, shapes, writings, y_at }
+import ./samples { ScaledPlant, Shape, SmallFlows, Step, small_study }
 
 test "by the numbers on its axes, the savings plot is right for each shape of plant" {
   expect_true_savings(each(Shape.all).study())
@@ -8,6 +8,35 @@ test "by the numbers on its axes, the savings plot is right for each shape of pl
 
 test "by the numbers on its axes, the savings plot is right for any plant" (plant: ScaledPlant) {
   expect_true_savings(plant.study())
+}
+
+// The tests above trust the samples, and allow for rounding. This one does neither.
+test "as drawn, the savings fall from one side of the plot to the other, through the chosen dot" (
+  hot: SmallFlows,
+  cold: SmallFlows,
+  gap: Step,
+) {
+  study = small_study(hot, cold, gap)
+  drawn = chart(study, "")
+  area = read_savings_panel(drawn).area
+  [line] = shapes(drawn, "savings") else panic("there's one line")
+  for at in 1..line.size {
+    expect line[at].x >= line[at - 1].x and line[at].y >= line[at - 1].y
+  }
+
+  expect line[0].x == area.left and line[line.size - 1] == point(area.right(), area.bottom())
+  expect dots(drawn, "chosen-dot") is [dot] and line.has(dot)
+  expect drawn.contains(">{kilowatts(study.balance.recovered)} at {gap} °C<")
+}
+
+test "the textbook's savings are drawn to scale" {
+  drawn = chart(Shape.textbook.study(), "")
+  area = read_savings_panel(drawn).area
+  line = shapes(drawn, "savings")
+
+  // They're 470 kW with no gap and 360 kW at 30 °C, on an axis that ends at 150 °C.
+  y = y_at(line, area.left + area.width * 30 / 150) else panic("the line gets there")
+  expect ((area.bottom() - y) / (area.bottom() - line[0][0].y) - 360.0 / 470).abs() < 0.001
 }
 
 fn expect_true_savings(study: Study) {

@@ -1,8 +1,8 @@
 import ./chart { chart }
 import ./flows { Plant }
 import ./picture {
-  Writing, boxes, follows, font_sizes, is_close, read_curves_panel, real_width, shapes, words_in,
-  writings,
+  Writing, boxes, follows, font_sizes, is_at, is_close, read_curves_panel, real_width, shapes,
+  words_in, writings,
 }
 import ./samples { ScaledPlant, Shape, flow }
 import ./units { Degrees }
@@ -41,6 +41,18 @@ test "each flow runs from its start to its target, in a lane of its own, however
     expect follows(line, if at < hot.size or count > 14 { [high, low] } else { [low, high] })
     expect last_x < x < boxes(drawn, "paper")[0].right()
     last_x = x
+  }
+}
+
+test "the textbook's arrows are at its own temperatures" {
+  drawn = chart(Shape.textbook.study(), "")
+  scale = read_curves_panel(drawn).y
+  arrows = shapes(drawn, "flow hot") + shapes(drawn, "flow cold")
+  expect arrows.size == 4
+  for at, (start, target) in [(170.0, 60.0), (150.0, 30.0), (20.0, 135.0), (80.0, 140.0)] {
+    x = arrows[at][0].x
+    expect is_at(arrows[at][0], point(x, scale.pixel(start)), within: 0.01)
+    expect is_at(arrows[at][1], point(x, scale.pixel(target)), within: 0.01)
   }
 }
 
@@ -122,6 +134,13 @@ test "the key names each side in its own color, and the grid carries on beside t
   grid = shapes(drawn, "grid").filter(line => line[0].y <= area.bottom())
   expect grid.filter(line => line[0].x > area.right()).map(line => line[0].y)
     == grid.filter(line => line[0].x == area.left).map(line => line[0].y)
+}
+
+test "the textbook's two balances are written out as sums" {
+  drawn = chart(Shape.textbook.study(), "")
+  amounts = drawn.lines().filter(line => line.contains("class='amount "))
+  expect amounts.size == 6
+  for at, heat in [450, 20, 470, 450, 60, 510] { expect amounts[at].contains(">{heat} kW<") }
 }
 
 test "each row of the balances has its own amount" (plant: ScaledPlant) {
