@@ -1,15 +1,13 @@
 // Marks each pinch on the main panel, and labels those that there's room for.
 import markup
 import ./curves_panel { CurvesPlot, curve_segments }
+import ./label_places { Effort, Layout, Placement, Span }
 import ./lettering
 import ./pinches { Pinch }
 import ./report { cold_side, hot_side, pinch_name }
 import ./study { Study }
-import ./svg { Point, Rect, Segment, point }
+import ./svg { Segment, point }
 import ./units { Temperature }
-
-// The two ends of the gap, at one place on the heat axis.
-data Span { hot: Point, cold: Point }
 
 // Fills the gap along each pinch that's longer than a point.
 pub fn draw_pinch_bands(study: Study, plot: CurvesPlot) -> Html {
@@ -24,43 +22,15 @@ pub fn draw_pinch_bands(study: Study, plot: CurvesPlot) -> Html {
   out
 }
 
-// More pinches than this are a crowd, where only the first and last get a label that's far away.
-const few_pinches = 6
-
 pub fn draw_pinches(study: Study, plot: CurvesPlot) -> Html {
-  var marks: Html = "", drawn = curve_segments(study, plot)
-  for pinch in study.pinches {
-    for span in marked_spans(study, plot, pinch) {
-      marks.add(mark(span))
-      drawn.push([span.cold, span.hot])
-    }
-  }
-
-  var labels: Html = "", taken = List<Placement>()
-  for at, pinch in study.pinches {
-    lines = [pinch_name(study, at), hot_side(pinch, study.gap), cold_side(pinch)]
-    widest = lines.map(line => lettering.text_width(line, 13)).max() else panic("a label has lines")
-    width = widest + 2 * label_padding
-    spans = marked_spans(study, plot, pinch)
-    is_last = at == study.pinches.size - 1
-    var places = near_placements(width, spans).filter(place => is_free(place, plot.area, taken))
-    if places.is_empty() and (study.pinches.size <= few_pinches or at == 0 or is_last) {
-      places =
-        all_placements(width, spans, plot.area).filter(place => is_free(place, plot.area, taken))
-    }
-
-    // A label that hides part of a line is better than a chart with no label at all.
-    is_needed = is_last and taken.is_empty()
-    last_resort = if is_needed { places.first() } else { none }
-    if (places.first_where(place => is_clear(place.box, drawn)) else last_resort) is some(place) {
-      taken.push(place)
-      labels.add(label(lines, place))
-    }
-  }
+  spans = study.pinches.flat_map(pinch => marked_spans(study, plot, pinch))
+  var drawn = curve_segments(study, plot)
+  for span in spans { drawn.push([span.cold, span.hot]) }
+  var out = draw_labels(study, plot, drawn)
 
   // The marks go on top, so that no label can hide one.
-  labels.add(marks)
-  labels
+  for span in spans { out.add(mark(span)) }
+  out
 }
 
 // The ends of a long pinch, and the cold curve's corners between them.
@@ -95,69 +65,36 @@ fn mark(span: Span) -> Html {
   out
 }
 
-const label_height = 60.0
+// `drawn` has the lines that a label shouldn't hide.
+fn draw_labels(study: Study, plot: CurvesPlot, take drawn: List<Segment>) -> Html {
+  var out: Html = "", layout = Layout { area: plot.area, drawn }
+  for at, pinch in study.pinches {
+    lines = [pinch_name(study, at), hot_side(pinch, study.gap), cold_side(pinch)]
+    effort = effort_for(at, study.pinches.size, has_label: not layout.taken.is_empty())
+    if layout.place(label_width(lines), marked_spans(study, plot, pinch), effort) is some(place) {
+      out.add(label(lines, place))
+    }
+  }
+
+  out
+}
+
+// More pinches than this are a crowd, where only the first and last get a label that's far away.
+const few_pinches = 6
+
+fn effort_for(at: Size, pinch_count: Size, has_label: Bool) -> Effort {
+  is_last = at == pinch_count - 1
+
+  // A label that hides part of a line is better than a chart with no label at all.
+  if is_last and not has_label { return :over_lines }
+  if pinch_count <= few_pinches or at == 0 or is_last { :anywhere } else { :nearby }
+}
+
 const label_padding = 9.0
 
-// A label's box, and the line from the pinch to one of its corners.
-data Placement { box: Rect, leader: Segment }
-
-// Returns the places where a label of this width could go, best first. Both curves only rise, so
-// neither passes below and to the right of a point on the cold one, or above and to the left of a
-// point on the hot one.
-fn near_placements(width: F64, spans: [Span]) -> List<Placement> {
-  var places = List<Placement>()
-  for (dx, dy) in [(22.0, 22.0), (130.0, 6.0), (6.0, 6.0)] {
-    for span in spans {
-      places.push(placement(width, span.cold, dx, dy, to_right: true))
-      places.push(placement(width, span.hot, -dx, -dy, to_right: false))
-    }
-  }
-
-  places
-}
-
-const search_step = 10.0
-
-// Returns places all over the plot that leave the pinch's own dots in view, nearest first.
-fn all_placements(width: F64, spans: [Span], area: Rect) -> List<Placement> {
-  ends = spans.flat_map(span => [span.cold, span.hot])
-  var places = List<Placement>()
-  for across in 0..(area.width / search_step).to_int_clamped(0, 1000) {
-    for down in 0..(area.height / search_step).to_int_clamped(0, 1000) {
-      left = area.left + search_step * (F64(across) + 0.5)
-      top = area.top + search_step * (F64(down) + 0.5)
-      box = Rect { left, top, width, height: label_height }
-      if not is_clear(box, ends.map(end => [end, end])) { continue }
-      for end in ends {
-        places.push(Placement { box, leader: [end, box.nearest_corner(end)] })
-      }
-    }
-  }
-
-  places.sorted_by(place => {
-    [from, to] = place.leader
-    (to.x - from.x).hypot(to.y - from.y)
-  })
-}
-
-// The box is in the plot, and neither it nor its leader meets another label.
-fn is_free(place: Placement, area: Rect, taken: [Placement]) -> Bool {
-  area.contains(place.box) and not taken.any(other => {
-    other.box.overlaps(place.box) or other.box.meets(place.leader) or place.box.meets(other.leader)
-  })
-}
-
-// The margin is for a mark's dots, and the thickness of a curve.
-fn is_clear(box: Rect, drawn: [Segment]) -> Bool {
-  with_margin = box.grown(5)
-  not drawn.any(segment => with_margin.meets(segment))
-}
-
-fn placement(width: F64, from: Point, dx: F64, dy: F64, to_right: Bool) -> Placement {
-  corner = point(from.x + dx, from.y + dy)
-  left = if to_right { corner.x } else { corner.x - width }
-  top = if dy > 0 { corner.y } else { corner.y - label_height }
-  Placement { box: Rect { left, top, width, height: label_height }, leader: [from, corner] }
+fn label_width(lines: [Text; 3]) -> F64 {
+  widest = lines.map(line => lettering.text_width(line, 13)).max() else panic("a label has lines")
+  widest + 2 * label_padding
 }
 
 fn label(lines: [Text; 3], place: Placement) -> Html {

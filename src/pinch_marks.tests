@@ -4,6 +4,7 @@ import ./picture {
   Panel, boxes, dots, follows, is_at, is_close, read_curves_panel, shapes, traces, writings,
 }
 import ./samples { ScaledPlant, Shape, SmallFlows, Step, flow, saw_toothed_study, small_study }
+import ./svg { Point, Rect }
 import ./units { Degrees, figure }
 import ./slide
 
