@@ -1,6 +1,4 @@
 // How the heat that's recovered changes with the gap.
-part proofs/savings
-
 import ./slide { Balance, adds_up, is_tight, keeps_gap }
 import ./study { Study }
 import ./units { Degrees, Gap, max_gap }
@@ -54,7 +52,7 @@ pub fn sample_savings(study: Study) -> List<Sample> {
     prove every i in 1..samples.size {
       samples[i - 1].balance.recovered >= samples[i].balance.recovered
     } by {
-      saves_no_more(study, samples[i - 1], samples[i])
+      slide.a_wider_gap_never_saves_more(study.hot, study.cold, gaps[i - 1], gaps[i])
     }
 
     prove every sample in samples {
