@@ -11,17 +11,13 @@ import ./sweep {
   Transfer, are_amounts, are_rising, flow_heat, heats, moved, moved_by, row_count, runs_downhill,
   side_below,
 }
-import ./units { Degrees, Heat, Temperature, is_in_reach, max_total_heat }
+import ./units { Degrees, Heat, Temperature, coldest, hottest, is_in_reach, max_total_heat }
 
 // The giver is a row among the hot flows, and the taker among the cold ones. None is the outside.
 pub data Match { giver: Size?, taker: Size?, heat: Heat } where heat > 0
 
 // `low` and `high` are the cold temperatures of the pinches that a part ends at, if it does.
 pub data Part { low: Temperature?, high: Temperature?, matches: List<Match> }
-
-// These are beyond every flow, even one that's been lowered by the gap.
-const coldest: Degrees = -2_000_000
-const hottest: Degrees = 2_000_000
 
 // The heat in all of one flow's lines.
 pub spec fn listed(matches: [Match], side: Side, row: Int) -> Int {

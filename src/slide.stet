@@ -4,7 +4,7 @@ part proofs/slide
 
 import ./curve { Curve, heat_below }
 import ./flows { Flow, total_heat }
-import ./units { Degrees, Gap, Heat, is_in_reach }
+import ./units { Degrees, Gap, Heat, coldest, hottest, is_in_reach }
 
 pub data Balance { recovered: Heat, heating: Heat, cooling: Heat }
 

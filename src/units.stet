@@ -19,8 +19,11 @@ claim max_total_heat == Heat(1_000_000 * 1_000_000) and max_gap == Degrees(1_000
 
 pub spec fn is_amount(heat: Heat) -> Bool { 0 <= heat <= max_total_heat }
 
-// This covers any Temperature that's been moved up or down by a Gap.
-pub spec fn is_in_reach(t: Degrees) -> Bool { -2_000_000 <= t <= 2_000_000 }
+// These are beyond every flow, even one that's been moved up or down by a Gap.
+pub const hottest: Degrees = 2_000_000
+pub const coldest: Degrees = -hottest
+
+pub spec fn is_in_reach(t: Degrees) -> Bool { coldest <= t <= hottest }
 
 pub fn heat_over(rate: Rate, span: Degrees) -> Heat {
   proved require -max_total_heat.units <= rate.units * span.units <= max_total_heat.units

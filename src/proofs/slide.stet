@@ -72,16 +72,14 @@ proof fn limits_of_cooling(hot: [Flow], cold: [Flow], gap: Gap, cooling: Heat, w
   require keeps_gap(hot, cold, gap, cooling), surplus(hot, cold, gap, worst) == cooling.units
   claim max(0, total_heat(hot) - total_heat(cold)) <= cooling.units <= total_heat(hot)
 
-  bottom: Degrees = -2_000_000
-  top: Degrees = 2_000_000
-  curve.below_every_flow(hot, bottom.units + gap.units)
-  curve.below_every_flow(cold, bottom.units)
-  curve.above_every_flow(hot, top.units + gap.units)
-  curve.above_every_flow(cold, top.units)
+  curve.below_every_flow(hot, coldest.units + gap.units)
+  curve.below_every_flow(cold, coldest.units)
+  curve.above_every_flow(hot, hottest.units + gap.units)
+  curve.above_every_flow(cold, hottest.units)
 
   // The gap is kept at both extremes, which gives the two lower limits.
-  prove surplus(hot, cold, gap, bottom.units) <= cooling.units
-  prove surplus(hot, cold, gap, top.units) <= cooling.units
+  prove surplus(hot, cold, gap, coldest.units) <= cooling.units
+  prove surplus(hot, cold, gap, hottest.units) <= cooling.units
 
   // No surplus is more than all that the hot flows give.
   curve.is_within_total(hot, worst + gap.units)
