@@ -1,4 +1,5 @@
-// The five heat figures, as the report and the chart write them. Nothing is drawn to these.
+// The five heat figures, as the report and the chart write them. They may be rounded, so the chart
+// only uses them for its text, and takes its shapes from the study's exact heat.
 import ./flows { total_heat }
 import ./study { Study }
 import ./units { Heat, is_amount }

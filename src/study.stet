@@ -1,4 +1,5 @@
-// All that's worked out for one plant at one gap. The report and the chart only read this.
+// One plant at one gap: its curves, their balance and their pinches. The matches, the savings at
+// other gaps and the written figures are each worked out from this, by a module of their own.
 part proofs/study
 
 import ./curve { Curve }
