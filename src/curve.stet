@@ -153,7 +153,6 @@ pub fn Curve.total(self) -> Heat {
   claim result.units == total_heat(@flows)
   claim 0 < result <= max_total_heat
 
-  proof every_flow_counts(@flows, @lowest().units)
   @corners[@corners.size - 1].heat
 }
 
