@@ -1,5 +1,4 @@
 // The columns that a list of flows needs, and how its header names them.
-import arrays
 import csv
 import ./problems { InvalidFlows }
 
@@ -17,7 +16,13 @@ pub fn Columns.cell(self, row: [Text], column: Column) -> Str {
 }
 
 pub fn find_columns(header: [Text], line: Size) -> Columns {
-  places = arrays.map(Column.all, column => find_column(header, column, line))
+  var places: [Size; 4] = [0; 4]
+  for at, column in Column.all {
+    invariant every done in 0..at { places[done] < header.size }
+
+    places[at] = find_column(header, column, line)
+  }
+
   Columns { count: header.size, places }
 }
 
