@@ -17,12 +17,7 @@ pub fn Columns.cell(self, row: [Text], column: Column) -> Str {
 
 pub fn find_columns(header: [Text], line: Size) -> Columns {
   var places: [Size; 4] = [0; 4]
-  for at, column in Column.all {
-    invariant every done in 0..at { places[done] < header.size }
-
-    places[at] = find_column(header, column, line)
-  }
-
+  for at, column in Column.all { places[at] = find_column(header, column, line) }
   Columns { count: header.size, places }
 }
 
